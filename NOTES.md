@@ -1,0 +1,13 @@
+# Notes
+
+## Open questions
+- SPEC.md doesn't say how disruption is measured. Here it's the number of honest things that differ from the town as it was found: one for each that's lost, and one for each that's new.
+- SPEC.md doesn't ask for saved games, so the program touches no files and a patrol lasts one sitting.
+
+## Rules that must always hold
+1. Nothing that I do changes the year I'm standing in, or any year before it.
+2. A building, a skill or anything else stands if one complete set of its causes remains, and not otherwise.
+3. When I put an object back, I get exactly the history that it supported, whatever I did in between.
+4. No object is ever lost or doubled, and I can never leave one in a time before its own.
+5. My report is accepted just when all the contraband is seized and everything that the town asked for stands. No out-of-place invention is left then.
+6. I can always finish: asking around leads to every smuggled object, and the least disruption that the game names can be reached and can't be beaten.
