@@ -52,12 +52,78 @@ pub fn Way.is_complete(self, history: [Bool], whereabouts: Whereabouts) -> Bool 
   @causes.all(cause => cause.remains(history, whereabouts))
 }
 
+spec fn is_present(cause: Cause, history: [Bool], whereabouts: Whereabouts) -> Bool {
+  match cause {
+    :thing(thing) => history.get(Int(thing)) == true
+    :object(object, site) => whereabouts[Int(object)] == site
+  }
+}
+
+spec fn is_supported(entry: Entry, history: [Bool], whereabouts: Whereabouts) -> Bool {
+  any way in entry.ways {
+    every cause in way.causes { is_present(cause, history, whereabouts) }
+  }
+}
+
+// A thing stands if, and only if, some complete set of its causes remains.
+pub spec fn is_history(history: [Bool], chronicle: Chronicle, whereabouts: Whereabouts) -> Bool {
+  history.size == chronicle.entries.size and every index, entry in chronicle.entries {
+    history[index] == is_supported(entry, history, whereabouts)
+  }
+}
+
 // Causes come before their effects, so one pass through the years settles everything.
 pub fn Chronicle.history(self, whereabouts: Whereabouts) -> History {
+  claim is_history(result, self, whereabouts)
+
   var history = History()
-  for entry in @entries {
+  for next, entry in @entries {
+    invariant history.size == next
+    invariant every index in 0..next {
+      history[index] == is_supported(@entries[index], history, whereabouts)
+    }
+
     history.push(entry.ways.any(way => way.is_complete(history, whereabouts)))
   }
 
   history
+}
+
+// Whether the same objects are at each site that's earlier than this year.
+pub spec fn agree_before(year: Int, a: Whereabouts, b: Whereabouts) -> Bool {
+  every object: Object, site: Site {
+    if site.era.year < year { (a[Int(object)] == site) == (b[Int(object)] == site) }
+  }
+}
+
+// Moving objects in one year, or after it, changes nothing up to and including that year.
+pub proof fn only_later_times_change(
+  chronicle: Chronicle,
+  year: Int,
+  a: Whereabouts,
+  b: Whereabouts,
+  with_a: [Bool],
+  with_b: [Bool],
+  index: Size,
+) {
+  require agree_before(year, a, b)
+  require is_history(with_a, chronicle, a) and is_history(with_b, chronicle, b)
+  require index < chronicle.entries.size and chronicle.entries[index].thing.year <= year
+  claim with_a[index] == with_b[index]
+  decreases index
+
+  prove every earlier in 0..index {
+    if chronicle.entries[earlier].thing.year <= year { with_a[earlier] == with_b[earlier] }
+  } by {
+    if chronicle.entries[earlier].thing.year <= year {
+      only_later_times_change(chronicle, year, a, b, with_a, with_b, earlier)
+    }
+  }
+
+  spec entry = chronicle.entries[index]
+  prove every way in entry.ways {
+    every cause in way.causes { is_present(cause, with_a, a) == is_present(cause, with_b, b) }
+  } by {
+    prove cause.comes_before(entry.thing)
+  }
 }
