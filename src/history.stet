@@ -1,11 +1,17 @@
 // Works out the town's history from where the objects are. This module has the rules of cause and
 // effect, and knows none of the story.
 import arrays
-import ./town { Object, Site, Thing }
+import ./town { Era, Object, Place, Site, Thing }
 
 pub type Cause =
   | thing(Thing)          // It has to stand.
   | object(Object, Site)  // It has to be there.
+
+pub fn at_home(object: Object) -> Cause { :object(object, object.home()) }
+
+pub fn left_at(object: Object, place: Place, era: Era) -> Cause {
+  :object(object, Site { place, era })
+}
 
 // One complete set of causes. `story` is what a craftsperson says while all of them remain, and
 // `hint` is what they say otherwise.

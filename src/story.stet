@@ -1,0 +1,6 @@
+// The chronicle of Oversoon. Building it checks that every cause is earlier than its effect.
+import ./history { Chronicle }
+import ./story/to_1420
+import ./story/to_1530
+
+pub const chronicle = Chronicle { entries: to_1420.entries + to_1530.entries }

@@ -1,0 +1,39 @@
+import ./history { as_found }
+import ./town { Object, Site, Thing }
+
+fn stands_after(moves: [(Object, Site?)], thing: Thing) -> Bool {
+  var whereabouts = as_found
+  for (object, site) in moves { whereabouts[Int(object)] = site }
+  chronicle.history(whereabouts)[Int(thing)]
+}
+
+test "everything but the landscape has causes, in every way that it can come about" {
+  for entry in chronicle.entries {
+    expect not entry.ways.is_empty()
+    expect entry.ways.all(way => way.causes.is_empty() == (entry.thing.kind is :landscape))
+  }
+}
+
+test "every way has a story, and one that the officer has to bring about has a hint" {
+  found = chronicle.history(as_found)
+  for entry in chronicle.entries {
+    for way in entry.ways {
+      expect not way.story.is_empty()
+      expect way.hint.is_empty() == way.is_complete(found, as_found)
+    }
+  }
+}
+
+test "the bridge and a marriage go with the spinner" {
+  thing = each(Thing.swivel_crane, Thing.miller_fortune, Thing.bridge, Thing.mill_marriage)
+  expect stands_after([], thing) and not stands_after([(:spinner, none)], thing)
+}
+
+test "the sketchbook builds the bridge honestly, and the spire as well" {
+  moves: List<(Object, Site?)> = [
+    (:spinner, none),
+    (:sketchbook, Site { place: :yard, era: :medieval }),
+  ]
+  expect stands_after(moves, :bridge) and stands_after(moves, :spire)
+  expect not stands_after([(:sketchbook, none)], :spire)
+}
