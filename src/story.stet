@@ -2,5 +2,6 @@
 import ./history { Chronicle }
 import ./story/to_1420
 import ./story/to_1530
+import ./story/to_1640
 
-pub const chronicle = Chronicle { entries: to_1420.entries + to_1530.entries }
+pub const chronicle = Chronicle { entries: to_1420.entries + to_1530.entries + to_1640.entries }

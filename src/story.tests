@@ -37,3 +37,9 @@ test "the sketchbook builds the bridge honestly, and the spire as well" {
   expect stands_after(moves, :bridge) and stands_after(moves, :spire)
   expect not stands_after([(:sketchbook, none)], :spire)
 }
+
+test "the school goes with the torch, unless there's another light to read by" {
+  expect not stands_after([(:torch, none)], :school)
+  expect stands_after([(:torch, none), (:flask, Site { place: :garden, era: :tudor })], :school)
+  expect stands_after([(:torch, none), (:bees, Site { place: :chapel, era: :medieval })], :school)
+}
