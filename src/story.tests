@@ -1,5 +1,5 @@
 import ./history { as_found }
-import ./town { Object, Site, Thing }
+import ./town { Object, Site, Thing, wishes }
 
 fn stands_after(moves: [(Object, Site?)], thing: Thing) -> Bool {
   var whereabouts = as_found
@@ -42,4 +42,22 @@ test "the school goes with the torch, unless there's another light to read by" {
   expect not stands_after([(:torch, none)], :school)
   expect stands_after([(:torch, none), (:flask, Site { place: :garden, era: :tudor })], :school)
   expect stands_after([(:torch, none), (:bees, Site { place: :chapel, era: :medieval })], :school)
+}
+
+test "everything has an entry" { expect chronicle.entries.size == Thing.all.size }
+
+test "the town is found with all that it wants to keep, and all that's out of place" {
+  expect wishes.all(wish => stands_after([], wish))
+  expect Thing.all.all(thing => not thing.is_out_of_place() or stands_after([], thing))
+}
+
+test "bicycles survive until both the spinner and the skate are gone" {
+  expect stands_after([(:spinner, none)], :bicycles) and stands_after([(:skate, none)], :bicycles)
+  expect not stands_after([(:spinner, none), (:skate, none)], :bicycles)
+}
+
+test "each smuggled object holds up something that the town wants to keep" {
+  for object in Object.all.filter(candidate => candidate.is_contraband) {
+    expect wishes.any(wish => not stands_after([(object, none)], wish))
+  }
 }
