@@ -1,0 +1,84 @@
+import ./history { Cause }
+import ./town { Era, Place }
+
+// One move by the officer. An object that's carried is left at a site, which `choice` picks from
+// those where it matters and one other. Any other object is picked up.
+data Move { object: Object, choice: u8, other: Site }
+
+fn Move.make(self, edit timeline: Timeline) -> Site {
+  if timeline.site_of(@object) is some(site) {
+    timeline.pick_up(@object, site) catch _ { panic("it's there") }
+    return site
+  }
+
+  var sites: List<Site> = [@other]
+  for cause in chronicle.entries.flat_map(entry => entry.ways.flat_map(way => way.causes)) {
+    if cause is :object(object, site) and object == @object { sites.push_unique(site) }
+  }
+
+  site = sites[Int(@choice) % sites.size]
+  timeline.leave(@object, site) catch refusal {
+    expect refusal is :before_its_time | :not_where_it_was_seized
+  }
+
+  site
+}
+
+fn after(moves: [Move]) -> Timeline {
+  var timeline = Timeline.new()
+  for move in moves { _ = move.make(edit timeline) }
+  timeline
+}
+
+// A slow model of the spec's rule, which traces each thing backward.
+fn survives(thing: Thing, whereabouts: Whereabouts) -> Bool {
+  chronicle.entry(thing).ways.any(way => way.causes.all(cause => match cause {
+    Cause.thing(earlier) => survives(earlier, whereabouts)
+    Cause.object(object, site) => whereabouts[Int(object)] == site
+  }))
+}
+
+test "a thing survives if any complete set of its causes remains" (moves: List<Move>) {
+  timeline = after(moves)
+  expect Thing.all.all(thing => timeline.stands(thing) == survives(thing, timeline.whereabouts))
+}
+
+test "a change affects only later times" (moves: List<Move>, last: Move) {
+  before = after(moves)
+  var timeline = copy before
+  site = last.make(edit timeline)
+  expect timeline.differences(before).all(thing => thing.year > site.era.year)
+}
+
+test "putting everything back, in any order, restores the town" (moves: List<Move>) {
+  var timeline = after(moves)
+  for object in moves.map(move => move.object) {
+    if timeline.site_of(object) is some(site) { timeline.pick_up(object, site) }
+    timeline.leave(object, object.home())
+  }
+
+  expect timeline == Timeline.new()
+}
+
+test "confiscating the skate stops the dances, and so the wedding" {
+  var timeline = Timeline.new()
+  timeline.pick_up(:skate, Object.skate.home())
+  expect timeline.satchel() == [Object.skate]
+  expect timeline.differences(Timeline.new()) == [Thing.caged_bearings, :dances, :wedding]
+}
+
+test "an object has to be at hand" {
+  var timeline = Timeline.new()
+  expect timeline.pick_up(:fiddle, Site { place: :chapel, era: :georgian }) fails :not_here
+  expect timeline.leave(:fiddle, Object.fiddle.home()) fails :not_carried
+}
+
+test "the officer can't smuggle" {
+  var timeline = Timeline.new()
+  for object in [Object.fiddle, :torch] { timeline.pick_up(object, object.home()) }
+  place = each(Place.all)
+  early = Site { place, era: each(Era.medieval, Era.tudor) }
+  expect timeline.leave(:fiddle, early) fails :before_its_time
+  expect timeline.leave(:torch, Site { place, era: :stuart }) fails :not_where_it_was_seized
+  timeline.leave(:fiddle, Site { place, era: :georgian })
+}
