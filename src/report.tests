@@ -1,0 +1,70 @@
+import ./story { chronicle }
+import ./town { Site }
+
+fn with_contraband_seized() -> Timeline {
+  var timeline = Timeline.new()
+  for object in contraband { timeline.pick_up(object, object.home()) }
+  timeline
+}
+
+// Anywhere else, the object supports nothing, just as in the satchel.
+fn sites_that_matter(object: Object) -> List<Site> {
+  var sites = List<Site>()
+  for cause in chronicle.entries.flat_map(entry => entry.ways.flat_map(way => way.causes)) {
+    if cause is :object(wanted, site) and wanted == object { sites.push_unique(site) }
+  }
+
+  sites
+}
+
+// Returns a timeline for every arrangement of the honest goods, with all the contraband seized.
+fn every_arrangement() -> List<Timeline> {
+  var timelines: List<Timeline> = [with_contraband_seized()]
+  for object in Object.all.filter(candidate => not candidate.is_contraband) {
+    for edit timeline in timelines { timeline.pick_up(object, object.home()) }
+    carried = copy timelines
+    for site in sites_that_matter(object) {
+      for timeline in carried {
+        var placed = copy timeline
+        placed.leave(object, site)
+        timelines.push(placed)
+      }
+    }
+  }
+
+  timelines
+}
+
+test "the least disruption can be reached, and can't be beaten" {
+  scores = every_arrangement().filter(is_acceptable).map(timeline => disrupted(timeline).size)
+  expect scores.min() == least_disruption
+  expect Rank.all.all(wanted => scores.any(score => rank(score) == wanted))
+}
+
+test "nothing out of place survives the contraband" {
+  for timeline in every_arrangement() {
+    expect not Thing.all.any(thing => thing.is_out_of_place() and timeline.stands(thing))
+  }
+}
+
+test "the town as it was found is undisrupted, and unacceptable" {
+  timeline = Timeline.new()
+  expect disrupted(timeline).is_empty() and not is_acceptable(timeline)
+  expect seized(timeline).is_empty() and kept(timeline) == wishes
+}
+
+test "seizing the contraband isn't enough" {
+  timeline = with_contraband_seized()
+  expect seized(timeline).size == 4 and kept(timeline) == [Thing.spire]
+  expect not is_acceptable(timeline)
+}
+
+test "disruption counts honest things that are lost or new, and nothing out of place" {
+  var timeline = Timeline.new()
+  timeline.pick_up(:skate, Object.skate.home())
+  timeline.pick_up(:sketchbook, Object.sketchbook.home())
+  timeline.leave(:sketchbook, Site { place: :yard, era: :medieval })
+  expect disrupted(timeline) == [Thing.treadwheel, :dances, :wedding]
+}
+
+expect [7, 8, 11, 12].map(rank) == [Rank.flawless, :light, :light, :heavy]
