@@ -13,7 +13,18 @@ pub fn seized(timeline: Timeline) -> List<Object> {
 
 pub fn kept(timeline: Timeline) -> List<Thing> { wishes.filter(wish => timeline.stands(wish)) }
 
+spec fn is_all_seized(timeline: Timeline) -> Bool {
+  every object: Object { not object.is_contraband or timeline.site_of(object) is none }
+}
+
 pub fn is_acceptable(timeline: Timeline) -> Bool {
+  claim result == (is_all_seized(timeline) and every wish in wishes { timeline.stands(wish) })
+  claim if result {
+    every thing: Thing {
+      if thing.is_out_of_place() { not timeline.stands(thing) }
+    }
+  }
+
   contraband.all(object => timeline.is_carried(object))
     and wishes.all(wish => timeline.stands(wish))
 }

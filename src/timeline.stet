@@ -1,10 +1,19 @@
 // The town as it is now: where the objects are, and the history that follows. Picking an object up
 // and leaving one are the only ways to change it.
-import ./history { History, Whereabouts, as_found }
+import ./history {
+  History, Whereabouts, agree_before, as_found, is_history, only_later_times_change,
+}
 import ./story { chronicle }
-import ./town { Object, Site, Thing }
+import ./town { Era, Object, Site, Thing }
 
 pub type Timeline { pub readonly whereabouts: Whereabouts, pub readonly history: History }
+  claim is_history(@history, chronicle, @whereabouts)
+  // The officer never becomes a smuggler.
+  claim every object: Object {
+    if @whereabouts[Int(object)] is some(site) {
+      site.era.year >= object.era.year and (not object.is_contraband or site == object.home())
+    }
+  }
 
 pub type Refusal = not_here | not_carried | before_its_time | not_where_it_was_seized
 
@@ -20,21 +29,77 @@ pub fn Timeline.is_carried(self, object: Object) -> Bool { @site_of(object) is n
 
 pub fn Timeline.satchel(self) -> List<Object> { Object.all.filter(object => @is_carried(object)) }
 
+spec fn moved_only(object: Object, to: Site?, before: Whereabouts, after: Whereabouts) -> Bool {
+  every other: Object {
+    after[Int(other)] == if other == object { to } else { before[Int(other)] }
+  }
+}
+
+spec fn is_same_through(year: Int, a: [Bool], b: [Bool]) -> Bool {
+  every thing: Thing {
+    if thing.year <= year { a.get(Int(thing)) == b.get(Int(thing)) }
+  }
+}
+
 pub fn Timeline.pick_up(edit self, object: Object, here: Site) {
+  claim succeeds == (old @site_of(object) == here)
+  claim if fails {
+    self == old self
+  } else {
+    moved_only(object, none, old @whereabouts, @whereabouts)
+  }
+
+  claim is_same_through(here.era.year, @history, old @history)
+
   if @site_of(object) != here { fail Refusal.not_here }
-  @move(object, none)
+  @whereabouts[Int(object)] = none
+  @history = chronicle.history(@whereabouts)
+  proof earlier_times_agree(here.era.year, self, old self)
 }
 
 pub fn Timeline.leave(edit self, object: Object, here: Site) {
+  claim if old @is_carried(object) and here == object.home() { succeeds }
+  claim if succeeds { old @is_carried(object) }
+  claim if fails {
+    self == old self
+  } else {
+    moved_only(object, here, old @whereabouts, @whereabouts)
+  }
+
+  claim is_same_through(here.era.year, @history, old @history)
+
   if not @is_carried(object) { fail Refusal.not_carried }
   if object.is_contraband and here != object.home() { fail Refusal.not_where_it_was_seized }
   if here.era.year < object.era.year { fail Refusal.before_its_time }
-  @move(object, here)
+  @whereabouts[Int(object)] = here
+  @history = chronicle.history(@whereabouts)
+  proof earlier_times_agree(here.era.year, self, old self)
 }
 
-fn Timeline.move(edit self, object: Object, to: Site?) {
-  @whereabouts[Int(object)] = to
-  @history = chronicle.history(@whereabouts)
+// History depends only on where the objects are, and not on how they got there.
+pub proof fn putting_back_restores(a: Timeline, b: Timeline) {
+  require a.whereabouts == b.whereabouts
+  claim a.history == b.history
+
+  earlier_times_agree(Era.georgian.year, a, b)
+}
+
+proof fn earlier_times_agree(year: Int, a: Timeline, b: Timeline) {
+  require agree_before(year, a.whereabouts, b.whereabouts)
+  claim is_same_through(year, a.history, b.history)
+  claim every index in 0..a.history.size {
+    if chronicle.entries[index].thing.year <= year { a.history[index] == b.history[index] }
+  }
+
+  prove every index in 0..a.history.size {
+    if chronicle.entries[index].thing.year <= year { a.history[index] == b.history[index] }
+  } by {
+    if chronicle.entries[index].thing.year <= year {
+      only_later_times_change(
+        chronicle, year, a.whereabouts, b.whereabouts, a.history, b.history, index,
+      )
+    }
+  }
 }
 
 // Returns the things that stand in just one of the two timelines, earliest first.
