@@ -29,3 +29,8 @@ test "a large terminal has the page in its middle, and a small one is asked to g
   expect officer_column(screen_of_size((100, 40), "")) == 18
   expect screen_of_size(each((79, 24), (80, 23)), "").contains("Needs 80x24")
 }
+
+test "bicycles and a balloon are seen in 1750, and not before" {
+  sight = each("ò^o", "▀███▀")
+  expect screen_after("").contains(sight) and not screen_after("3").contains(sight)
+}

@@ -10,6 +10,7 @@ pub const strong = Style { bold: true }
 pub const selected = Style { reverse: true }
 pub const good = Style { color: :green }
 pub const bad = Style { color: :red }
+pub const odd = Style { color: :magenta, bold: true }
 pub const notice = Style { color: :yellow, bold: true }
 pub const key = Style { color: :cyan, bold: true }
 

@@ -3,6 +3,7 @@ import extra/tui { Color, Frame, Style }
 import /src/street { Spot }
 import /src/timeline { Timeline }
 import /src/town { Era, Place, Thing }
+import ./art
 import ./paint
 
 // A plot is the patch of the picture that one place is drawn on.
@@ -71,6 +72,20 @@ pub fn Scene.draw(self, edit frame: Frame) {
       })
     }
   }
+
+  @draw_traffic(edit frame)
+}
+
+// Draws what passes along High Street, over the bridge if there is one.
+fn Scene.draw_traffic(self, edit frame: Frame) {
+  row = walking_rows[street.high_street]
+  lap = if @shows(:bridge) { paint.columns + 6 } else { river_column - 4 }
+  if @shows(:coaching) { frame.put(@beat / 2 % lap - 5, row, "o█o─m", paint.bad) }
+  if @shows(:bicycles) {
+    for start in [0, 9, 47] {
+      frame.put(lap - 4 - (@beat + start) % lap, row, "ò^o", paint.odd)
+    }
+  }
 }
 
 fn Scene.draw_streets(self, edit frame: Frame) {
@@ -107,9 +122,23 @@ fn Scene.draw_crossing(self, edit frame: Frame, left: Int, row: Int) {
 }
 
 fn Scene.draw_plot(self, edit frame: Frame, place: Place, left: Int, top: Int) {
+  ground = top + plot_rows - 1
   for house in houses {
     if house.thing.place == place and @shows(house.thing) {
-      draw_house(edit frame, house, fashion(@era), left + house.column, top + plot_rows - 1)
+      draw_house(edit frame, house, fashion(@era), left + house.column, ground)
+    }
+  }
+
+  for sprite in art.sprites {
+    if sprite.thing.place != place or not @shows(sprite.thing) { continue }
+    lines = if @beat / 3 % 2 == 1 and sprite.flicker is some(other) { other } else { sprite.lines }
+    for index, line in lines {
+      row = ground - sprite.lift - (lines.size - 1 - index)
+      for offset, char in line.char_list() {
+        if char != ' ' {
+          frame.put(left + sprite.column + offset, row, "{char}", Style { color: sprite.color })
+        }
+      }
     }
   }
 }
