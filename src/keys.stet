@@ -3,18 +3,20 @@ import extra/tui { Key, Mods }
 import ./app { Command }
 
 pub table command(key: Key, mods: Mods) -> Command? {
-  :up or :char('k')    | :plain           => :step(:north)
-  :down or :char('j')  | :plain           => :step(:south)
-  :left or :char('h')  | :plain           => :step(:west)
-  :right or :char('l') | :plain           => :step(:east)
-  :up or :char('K')    | :plain or :shift => :stride(:north)
-  :down or :char('J')  | :plain or :shift => :stride(:south)
-  :left or :char('H')  | :plain or :shift => :stride(:west)
-  :right or :char('L') | :plain or :shift => :stride(:east)
-  :char('1')           | :plain           => :travel(:medieval)
-  :char('2')           | :plain           => :travel(:tudor)
-  :char('3')           | :plain           => :travel(:stuart)
-  :char('4')           | :plain           => :travel(:georgian)
-  :char('q')           | :plain           => :quit
-  else                                    => none
+  :up or :char('k')     | :plain           => :step(:north)
+  :down or :char('j')   | :plain           => :step(:south)
+  :left or :char('h')   | :plain           => :step(:west)
+  :right or :char('l')  | :plain           => :step(:east)
+  :up or :char('K')     | :plain or :shift => :stride(:north)
+  :down or :char('J')   | :plain or :shift => :stride(:south)
+  :left or :char('H')   | :plain or :shift => :stride(:west)
+  :right or :char('L')  | :plain or :shift => :stride(:east)
+  :char('1')            | :plain           => :travel(:medieval)
+  :char('2')            | :plain           => :travel(:tudor)
+  :char('3')            | :plain           => :travel(:stuart)
+  :char('4')            | :plain           => :travel(:georgian)
+  :enter or :char(' ')  | :plain           => :act
+  :escape or :backspace | :plain           => :back
+  :char('q')            | :plain           => :quit
+  else                                     => none
 }

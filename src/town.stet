@@ -79,7 +79,7 @@ pub table Thing  | year: Int | place: Place | kind: Kind | title: Str         | 
   guildhall      | 1498      | :market      | :building  | "the guildhall"
   spire          | 1505      | :chapel      | :building  | "the spire"
   bridge         | 1512      | :crossing    | :building  | "the stone bridge"
-  mill_marriage  | 1521      | :mill        | :marriage  | "Joan and Hob's marriage"
+  mill_marriage  | 1521      | :mill        | :marriage  | "Joan and Hob's wedding"
 
   lessons        | 1548      | :garden      | :skill     | "evening lessons"
   distilling     | 1555      | :garden      | :skill     | "distilling"
@@ -111,10 +111,10 @@ pub table Thing  | year: Int | place: Place | kind: Kind | title: Str         | 
   balloon        | 1719      | :loft        | :invention | "the balloon"      | 1783
   fuller_fortune | 1726      | :loft        | :fortune   | "the Fuller fortune"
   bicycles       | 1731      | :yard        | :invention | "bicycles"         | 1885
-  baker_marriage | 1733      | :mill        | :marriage  | "Sam and Bet's marriage"
+  baker_marriage | 1733      | :mill        | :marriage  | "Sam and Bet's wedding"
   post           | 1738      | :crossing    | :trade     | "the penny post"
   hospital       | 1741      | :garden      | :building  | "the hospital"
-  wedding        | 1749      | :yard        | :marriage  | "Nan and Will's marriage"
+  wedding        | 1749      | :yard        | :marriage  | "Nan and Will's wedding"
 }
 
 // What the town has asked to keep.

@@ -4,6 +4,7 @@ import extra/tui { Frame }
 import ./app { App }
 import ./keys
 import ./report
+import ./screens/indoors
 import ./screens/outdoors
 import ./screens/paint
 import ./town { Era, wishes }
@@ -36,7 +37,12 @@ pub fn show(edit app: App) {
 fn page(app: App, beat: Int) -> Frame {
   var frame = Frame.new((paint.columns, paint.rows))
   draw_header(edit frame, app)
-  outdoors.draw(edit frame, app, beat)
+  if app.visit is some(visit) {
+    indoors.draw(edit frame, app, visit, beat)
+  } else {
+    outdoors.draw(edit frame, app, beat)
+  }
+
   frame
 }
 

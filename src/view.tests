@@ -34,3 +34,20 @@ test "bicycles and a balloon are seen in 1750, and not before" {
   sight = each("ò^o", "▀███▀")
   expect screen_after("").contains(sight) and not screen_after("3").contains(sight)
 }
+
+test "a workshop shows what's out of place, and its keeper says where that came from" {
+  expect screen_after("\r").contains("Out of place: not due until 1885.")
+  expect screen_after("\r").contains("Who taught you?")
+  expect not screen_after("\r").contains("ball-race wheels")
+  expect screen_after("\r\r").contains("✓ ball-race wheels · Wheelyard 1640")
+}
+
+test "an answer hints at a substitute without naming it" {
+  screen = screen_after("\r\rj\x1bLL2\r\r")
+  expect screen.contains("✓ a fidget spinner · Mill 1420")
+  expect screen.contains("✗ a substitute · Mill 1420") and not screen.contains("handbell")
+}
+
+test "the officer can change era without going outside" {
+  expect screen_after("\r2").contains("The swivel crane")
+}

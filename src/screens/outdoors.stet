@@ -1,9 +1,11 @@
 // The screen for walking the streets.
 import extra/tui { Frame, Style }
 import /src/app { App }
+import /src/story/people
 import /src/street
 import /src/town { Place }
-import ./paint
+import ./dossier
+import ./paint { run }
 import ./scene { Scene }
 
 pub fn draw(edit frame: Frame, app: App, beat: Int) {
@@ -16,5 +18,23 @@ pub fn draw(edit frame: Frame, app: App, beat: Int) {
 
   (column, row) = scene.position(app.spot)
   frame.put(column - 1, row, " @ ", Style { ..paint.key, reverse: true })
-  paint.key_help(edit frame, [("arrows", "walk"), ("1-4", "era"), ("q", "quit")])
+  draw_caption(edit frame, app)
+  paint.key_help(edit frame, [
+    ("arrows", "walk"),
+    ("Enter", "inspect"),
+    ("1-4", "era"),
+    ("q", "quit"),
+  ])
+}
+
+// Says where the officer is, and what the notebook has on that place.
+fn draw_caption(edit frame: Frame, app: App) {
+  site = app.site() else return frame.put(1, 18, "A lane, in {app.era.year}.", paint.faint)
+  frame.put_row(1, 18, [
+    run("{site.place.title}, {site.era.year}", paint.strong),
+    run(" · {people.keeper(site)}", paint.faint),
+  ])
+  for index, thing in app.notebook.things_at(site) {
+    frame.put_row(1 + 30 * (index / 3), 19 + index % 3, dossier.list_label(app, thing))
+  }
 }

@@ -14,6 +14,15 @@ pub const odd = Style { color: :magenta, bold: true }
 pub const notice = Style { color: :yellow, bold: true }
 pub const key = Style { color: :cyan, bold: true }
 
+// A line of styled text, which is wrapped if it's too long.
+pub type Paragraph = List<Run>
+
+// Most screens have a list on the left of this column, and the selected item's detail on the right.
+const divider = 30
+const detail_top = 2
+pub const detail_columns = columns - divider - 3
+pub const detail_rows = rows - detail_top - 1
+
 pub fn run(text: Str, style: Style = plain) -> Run { Run { text, style } }
 
 pub fn centered(edit frame: Frame, middle: Int, row: Int, text: Str, style: Style) {
@@ -24,4 +33,37 @@ pub fn centered(edit frame: Frame, middle: Int, row: Int, text: Str, style: Styl
 pub fn key_help(edit frame: Frame, keys: [(Str, Str)]) {
   runs = keys.flat_map(((name, action)) => [run(name, key), run(" {action}  ", faint)])
   frame.put_row(1, rows - 1, runs)
+}
+
+pub fn capitalized(title: Str) -> Text { title[..1].upper_ascii() + title[1..] }
+
+pub fn wrapped(lines: [Paragraph], width: Size) -> List<Paragraph> {
+  lines.flat_map(line => if line.all(part => part.text.is_empty()) {
+    [line]
+  } else {
+    tui.wrap(line, width)
+  })
+}
+
+pub fn paragraphs(edit frame: Frame, left: Int, top: Int, width: Size, lines: [Paragraph]) {
+  for index, line in wrapped(lines, width) { frame.put_row(left, top + index, line) }
+}
+
+pub fn detail(edit frame: Frame, lines: [Paragraph]) {
+  for row in detail_top..rows - 1 { frame.put(divider, row, "│", faint) }
+  paragraphs(edit frame, divider + 2, detail_top, detail_columns, lines)
+}
+
+// Draws a list from this row down, scrolled so that the chosen item shows.
+pub fn list(edit frame: Frame, top: Int, items: [Paragraph], chosen: Size) {
+  room = rows - 1 - top
+  first = (chosen - room / 2).clamp(0, max(items.size - room, 0))
+  for index in first..min(first + room, items.size) {
+    row = top + index - first
+    frame.put_row(2, row, items[index])
+    if index == chosen { frame.put(0, row, "▶", key) }
+  }
+
+  if first > 0 { frame.put(divider - 1, top, "↑", faint) }
+  if first + room < items.size { frame.put(divider - 1, rows - 2, "↓", faint) }
 }

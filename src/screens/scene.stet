@@ -8,7 +8,7 @@ import ./paint
 
 // A plot is the patch of the picture that one place is drawn on.
 const plot_columns = 15
-pub const plot_rows = 6
+const plot_rows = 6
 
 const river_column = 35
 const river_columns = 10
@@ -60,20 +60,24 @@ pub fn position(spot: Spot) -> (Int, Int) { (2 + 3 * spot.x, walking_rows[spot.y
 
 pub fn Scene.draw(self, edit frame: Frame) {
   @draw_streets(edit frame)
-  @draw_river(edit frame)
+  @draw_river(edit frame, river_column, 1, walking_rows[street.low_street])
   for place in Place.all {
     (middle, row) = position(street.door(place))
     if place is :crossing {
       @draw_crossing(edit frame, river_column, row)
     } else {
       @draw_plot(edit frame, place, middle - plot_columns / 2, row - 1 - plot_rows)
-      frame.put(middle - plot_columns / 2, row - 1, "▔".repeat(plot_columns), Style {
-        color: :numbered(65),
-      })
     }
   }
 
   @draw_traffic(edit frame)
+}
+
+// Draws one place by itself.
+pub fn Scene.draw_place(self, edit frame: Frame, place: Place, left: Int, top: Int) {
+  if place is not :crossing { return @draw_plot(edit frame, place, left, top) }
+  @draw_river(edit frame, left + 2, top + 2, top + plot_rows - 1)
+  @draw_crossing(edit frame, left + 2, top + 3)
 }
 
 // Draws what passes along High Street, over the bridge if there is one.
@@ -99,11 +103,11 @@ fn Scene.draw_streets(self, edit frame: Frame) {
   }
 }
 
-fn Scene.draw_river(self, edit frame: Frame) {
-  for row in 1..=walking_rows[street.low_street] {
+fn Scene.draw_river(self, edit frame: Frame, left: Int, top: Int, bottom: Int) {
+  for row in top..=bottom {
     for offset in 0..river_columns {
       is_crest = (offset * 3 + (row - @beat / 2) * 5).floor_mod(7) < 2
-      frame.put(river_column + offset, row, if is_crest { "≈" } else { "~" }, Style {
+      frame.put(left + offset, row, if is_crest { "≈" } else { "~" }, Style {
         ..water,
         dim: not is_crest,
       })
@@ -123,6 +127,7 @@ fn Scene.draw_crossing(self, edit frame: Frame, left: Int, row: Int) {
 
 fn Scene.draw_plot(self, edit frame: Frame, place: Place, left: Int, top: Int) {
   ground = top + plot_rows - 1
+  frame.put(left, ground + 1, "▔".repeat(plot_columns), Style { color: :numbered(65) })
   for house in houses {
     if house.thing.place == place and @shows(house.thing) {
       draw_house(edit frame, house, fashion(@era), left + house.column, ground)

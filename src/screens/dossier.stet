@@ -1,0 +1,81 @@
+// The account of one thing: how it looks, what people say of it, and its sets of causes.
+import extra/tui { Run, Style }
+import /src/app { App }
+import /src/history { Cause }
+import /src/story { chronicle }
+import /src/town { Site, Thing, wishes }
+import ./paint { Paragraph, run }
+
+// Returns a thing's title, after a mark that says whether it stands and whether it belongs.
+pub fn label(app: App, thing: Thing) -> Paragraph {
+  wish = run(if wishes.has(thing) { "♥" } else { " " }, paint.bad)
+  if not app.timeline.stands(thing) {
+    [run("✗", paint.bad), wish, run(" {thing.title}", paint.faint)]
+  } else if thing.is_out_of_place() {
+    [run("!", paint.odd), wish, run(" {thing.title}", paint.odd)]
+  } else {
+    [run("✓", paint.good), wish, run(" {thing.title}")]
+  }
+}
+
+// The label, with a question mark if the officer has yet to ask about it.
+pub fn list_label(app: App, thing: Thing) -> Paragraph {
+  label(app, thing) + [run(if app.notebook.has_asked(thing) { "" } else { " ?" }, paint.notice)]
+}
+
+pub fn describe(app: App, thing: Thing) -> List<Paragraph> {
+  entry = chronicle.entry(thing)
+  stands = app.timeline.stands(thing)
+  date = if stands { "since {thing.year}" } else { "didn't happen in {thing.year}" }
+  var lines: List<Paragraph> = [
+    [run(paint.capitalized(thing.title), paint.strong)],
+    [run("{paint.capitalized(thing.kind.name)}, {date}", paint.faint)],
+  ]
+  if thing.due is some(year) {
+    lines.push([run("Out of place: not due until {year}.", paint.odd)])
+  }
+
+  if wishes.has(thing) {
+    lines.push([run("♥ The town has asked to keep this.", paint.bad)])
+  }
+
+  lines.push([run(if stands { entry.look } else { entry.absence })])
+  lines
+}
+
+// Returns each set of causes, with what the craftsperson says of it.
+pub fn testimony(app: App, thing: Thing) -> List<Paragraph> {
+  var lines = List<Paragraph>()
+  for index, way in chronicle.entry(thing).ways {
+    lines.push([run(if index == 0 { "" } else { "or" }, paint.faint)])
+    is_complete = way.is_complete(app.timeline.history, app.timeline.whereabouts)
+    words = if is_complete { way.story } else { way.hint }
+    if not words.is_empty() {
+      lines.push([
+        run("“{words}”", Style { color: if is_complete { :usual } else { :yellow }, italic: true }),
+      ])
+    }
+
+    for cause in way.causes { lines.push([run("  ")] + cause_line(app, cause)) }
+  }
+
+  lines
+}
+
+fn cause_line(app: App, cause: Cause) -> Paragraph {
+  (title, site, is_odd): (Str, Site, Bool) = match cause {
+    :thing(thing) => (thing.title, thing.site(), thing.is_out_of_place())
+    :object(object, site) => (
+      if app.notebook.can_name(object, site) { object.title } else { "a substitute" },
+      site,
+      object.is_contraband,
+    )
+  }
+
+  remains = cause.remains(app.timeline.history, app.timeline.whereabouts)
+  [
+    if remains { run("✓ ", paint.good) } else { run("✗ ", paint.bad) },
+    run(title, if is_odd { paint.odd } else { paint.plain }),
+    run(" · {site.place.title} {site.era.year}", paint.faint),
+  ]
+}
