@@ -2,12 +2,21 @@
 import ./notebook { Notebook }
 import ./street { Direction, Spot }
 import ./timeline { Timeline }
-import ./town { Era, Site }
+import ./town { Era, Object, Site, Thing }
 
 pub type Command = step(Direction) | stride(Direction) | travel(Era) | act | back | quit
 
 // The officer is inside a workshop, with one row of its list selected.
 pub data Visit { site: Site, row: Size = 0 }
+
+// One row of that list.
+pub type Item = thing(Thing) | object(Object)
+
+// An object has been moved at a site, and these things have come or gone because of it.
+pub data Ripple { object: Object, site: Site, things: List<Thing> }
+
+// A page covers the street or the workshop until it's closed.
+pub type Page = | ripple(Ripple)
 
 pub type App {
   pub readonly timeline: Timeline = Timeline.new(),
@@ -15,6 +24,7 @@ pub type App {
   pub readonly era: Era = :georgian,
   pub readonly spot: Spot = street.door(:yard),
   pub readonly visit: Visit? = none,
+  pub readonly page: Page? = none,
   pub readonly has_quit: Bool = false,
 }
 
@@ -22,9 +32,19 @@ pub fn App.new() -> App { App {} }
 
 pub fn App.site(self) -> Site? { Site { place: try @spot.place(), era: @era } }
 
+// Returns what the officer can see at a site, or knows of there.
+pub fn App.items_at(self, site: Site) -> List<Item> {
+  objects =
+    Object.all.filter(object => @timeline.site_of(object) == site and @notebook.can_find(object))
+  @notebook.things_at(site).map(thing => Item.thing(thing))
+    + objects.map(object => Item.object(object))
+}
+
 pub fn App.obey(edit self, command: Command) {
   if command is :quit {
     @has_quit = true
+  } else if @page is some(page) {
+    @obey_on_page(command, page)
   } else if @visit is some(visit) {
     @obey_indoors(command, visit)
   } else {
@@ -43,14 +63,37 @@ fn App.obey_outdoors(edit self, command: Command) {
 }
 
 fn App.obey_indoors(edit self, command: Command, visit: Visit) {
-  things = @notebook.things_at(visit.site)
+  items = @items_at(visit.site)
   match command {
-    :step(direction) => @visit = Visit { ..visit, row: next_row(visit.row, direction, things.size) }
+    :step(direction) => @visit = Visit { ..visit, row: next_row(visit.row, direction, items.size) }
     :travel(era) => @enter(Site { ..visit.site, era })
-    :act => if things.get(visit.row) is some(thing) { @notebook.ask_about(thing) }
+    :act => match items.get(visit.row) {
+      some(:thing(thing)) => @notebook.ask_about(thing)
+      some(:object(object)) => @pick_up(object, visit.site)
+      none => {}
+    }
     :back => @visit = none
     else => {}
   }
+}
+
+fn App.obey_on_page(edit self, command: Command, page: Page) {
+  match page {
+    :ripple(_) => if command is :act | :back { @page = none }
+  }
+}
+
+fn App.pick_up(edit self, object: Object, site: Site) {
+  before = @timeline
+  @timeline.pick_up(object, site) catch _ { panic("only objects that are here are listed") }
+  @show_ripple(object, site, before)
+}
+
+fn App.show_ripple(edit self, object: Object, site: Site, before: Timeline) {
+  things = @timeline.differences(before)
+  @notebook.note(things)
+  @page = :ripple(Ripple { object, site, things })
+  @visit = Visit { site }
 }
 
 fn App.enter(edit self, site: Site) {

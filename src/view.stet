@@ -4,6 +4,7 @@ import extra/tui { Frame }
 import ./app { App }
 import ./keys
 import ./report
+import ./screens/changes
 import ./screens/indoors
 import ./screens/outdoors
 import ./screens/paint
@@ -37,7 +38,11 @@ pub fn show(edit app: App) {
 fn page(app: App, beat: Int) -> Frame {
   var frame = Frame.new((paint.columns, paint.rows))
   draw_header(edit frame, app)
-  if app.visit is some(visit) {
+  if app.page is some(open) {
+    match open {
+      :ripple(ripple) => changes.draw_ripple(edit frame, app, ripple)
+    }
+  } else if app.visit is some(visit) {
     indoors.draw(edit frame, app, visit, beat)
   } else {
     outdoors.draw(edit frame, app, beat)

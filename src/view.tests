@@ -51,3 +51,22 @@ test "an answer hints at a substitute without naming it" {
 test "the officer can change era without going outside" {
   expect screen_after("\r2").contains("The swivel crane")
 }
+
+// Walks to the mill, asks about fine milling in 1530, and then goes back to 1420.
+const trace_the_spinner = "LL2\r\r1"
+
+test "contraband can't be found until it has been traced" {
+  expect not screen_after("LL1\r").contains("spinner")
+  expect screen_after(trace_the_spinner + "j").contains("Confiscate it")
+}
+
+test "confiscating an object shows all that went with it" {
+  screen = screen_after(trace_the_spinner + "j\r")
+  expect screen.contains("You confiscate a fidget spinner at the Mill in 1420.")
+  expect screen.contains("✗♥ the stone bridge") and screen.contains("✗  Sam and Bet's wedding")
+  expect screen.contains("Seized 1/4  Kept 3/5")
+}
+
+test "a ferry runs where the bridge was" {
+  expect screen_after(trace_the_spinner + "j\r\r\x1b4").contains("┬──────────┬")
+}

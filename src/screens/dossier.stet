@@ -1,9 +1,11 @@
-// The account of one thing: how it looks, what people say of it, and its sets of causes.
+// The account of one thing or object: how it looks, what people say of it, and its causes.
 import extra/tui { Run, Style }
-import /src/app { App }
+import /src/app { App, Item }
 import /src/history { Cause }
+import /src/notebook
 import /src/story { chronicle }
-import /src/town { Site, Thing, wishes }
+import /src/story/objects
+import /src/town { Object, Site, Thing, wishes }
 import ./paint { Paragraph, run }
 
 // Returns a thing's title, after a mark that says whether it stands and whether it belongs.
@@ -21,6 +23,43 @@ pub fn label(app: App, thing: Thing) -> Paragraph {
 // The label, with a question mark if the officer has yet to ask about it.
 pub fn list_label(app: App, thing: Thing) -> Paragraph {
   label(app, thing) + [run(if app.notebook.has_asked(thing) { "" } else { " ?" }, paint.notice)]
+}
+
+pub fn object_label(object: Object) -> Paragraph {
+  [run("◆  {object.title}", if object.is_contraband { paint.odd } else { paint.goods })]
+}
+
+pub fn item_label(app: App, item: Item) -> Paragraph {
+  match item {
+    :thing(thing) => list_label(app, thing)
+    :object(object) => object_label(object)
+  }
+}
+
+pub fn describe_object(app: App, object: Object) -> List<Paragraph> {
+  status = if object.is_contraband {
+    run("Contraband, hidden at {object.home()}", paint.odd)
+  } else {
+    run("Honest goods, from {object.home()}", paint.goods)
+  }
+
+  lines: List<Paragraph> = [
+    [run(paint.capitalized(object.title), paint.strong)],
+    [status],
+    [run(objects.look(object))],
+  ]
+  site = app.timeline.site_of(object) else return lines
+  lines + known_effects(app, :object(object, site))
+}
+
+// Lists the things whose answers have named this cause.
+pub fn known_effects(app: App, cause: Cause) -> List<Paragraph> {
+  effects = Thing.all.filter(
+    thing => app.notebook.has_asked(thing) and notebook.causes_of(thing).has(cause)
+  )
+  if effects.is_empty() { return [] }
+  titles = effects.map(thing => thing.title).join(", ")
+  [[], [run("Leads to {titles}.", paint.faint)]]
 }
 
 pub fn describe(app: App, thing: Thing) -> List<Paragraph> {

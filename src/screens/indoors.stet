@@ -2,8 +2,9 @@
 import extra/tui { Frame }
 import /src/app { App, Visit }
 import /src/story/people
+import /src/town { Thing }
 import ./dossier
-import ./paint { run }
+import ./paint { Paragraph, run }
 import ./scene { Scene }
 
 pub fn draw(edit frame: Frame, app: App, visit: Visit, beat: Int) {
@@ -13,29 +14,30 @@ pub fn draw(edit frame: Frame, app: App, visit: Visit, beat: Int) {
   paint.centered(edit frame, 14, 8, "{site.place.title}, {site.era.year}", paint.strong)
   paint.centered(edit frame, 14, 9, keeper, paint.faint)
 
-  things = app.notebook.things_at(site)
-  paint.list(edit frame, 11, things.map(thing => dossier.list_label(app, thing)), visit.row)
-  thing = things.get(visit.row) else {
-    paint.detail(edit frame, [[run("{keeper} has nothing to show you but the weather.")]])
-    return paint.key_help(edit frame, [("1-4", "era"), ("Esc", "street")])
-  }
+  items = app.items_at(site)
+  paint.list(edit frame, 11, items.map(item => dossier.item_label(app, item)), visit.row)
+  paint.detail(edit frame, match items.get(visit.row) {
+    some(:thing(thing)) => interview(app, thing)
+    some(:object(object)) => dossier.describe_object(app, object)
+      + paint.prompt(if object.is_contraband { "Confiscate it" } else { "Take it" })
+    none => [[run("{keeper} has nothing to show you but the weather.")]]
+  })
 
-  var lines = dossier.describe(app, thing)
-  if app.notebook.has_asked(thing) {
-    lines += dossier.testimony(app, thing)
-  } else {
-    question = if not app.timeline.stands(thing) {
-      "What would it have taken?"
-    } else if thing.kind is :skill | :invention {
-      "Who taught you?"
-    } else {
-      "How did that come about?"
-    }
-
-    lines.push([])
-    lines.push([run("Enter ", paint.key), run("“{question}”")])
-  }
-
-  paint.detail(edit frame, lines)
   paint.key_help(edit frame, [("↑↓", "choose"), ("1-4", "era"), ("Esc", "street")])
+}
+
+fn interview(app: App, thing: Thing) -> List<Paragraph> {
+  if app.notebook.has_asked(thing) {
+    return dossier.describe(app, thing) + dossier.testimony(app, thing)
+  }
+
+  question = if not app.timeline.stands(thing) {
+    "What would it have taken?"
+  } else if thing.kind is :skill | :invention {
+    "Who taught you?"
+  } else {
+    "How did that come about?"
+  }
+
+  dossier.describe(app, thing) + paint.prompt("“{question}”")
 }

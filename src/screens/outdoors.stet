@@ -34,7 +34,7 @@ fn draw_caption(edit frame: Frame, app: App) {
     run("{site.place.title}, {site.era.year}", paint.strong),
     run(" · {people.keeper(site)}", paint.faint),
   ])
-  for index, thing in app.notebook.things_at(site) {
-    frame.put_row(1 + 30 * (index / 3), 19 + index % 3, dossier.list_label(app, thing))
+  for index, item in app.items_at(site) {
+    frame.put_row(1 + 30 * (index / 3), 19 + index % 3, dossier.item_label(app, item))
   }
 }

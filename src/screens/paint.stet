@@ -11,6 +11,7 @@ pub const selected = Style { reverse: true }
 pub const good = Style { color: :green }
 pub const bad = Style { color: :red }
 pub const odd = Style { color: :magenta, bold: true }
+pub const goods = Style { color: :cyan }
 pub const notice = Style { color: :yellow, bold: true }
 pub const key = Style { color: :cyan, bold: true }
 
@@ -34,6 +35,9 @@ pub fn key_help(edit frame: Frame, keys: [(Str, Str)]) {
   runs = keys.flat_map(((name, action)) => [run(name, key), run(" {action}  ", faint)])
   frame.put_row(1, rows - 1, runs)
 }
+
+// Says what Enter will do.
+pub fn prompt(action: Str) -> List<Paragraph> { [[], [run("Enter ", key), run(action)]] }
 
 pub fn capitalized(title: Str) -> Text { title[..1].upper_ascii() + title[1..] }
 

@@ -1,0 +1,41 @@
+// Shows how history has changed.
+import extra/tui { Frame }
+import /src/app { App, Ripple }
+import /src/town { Era, Thing }
+import ./dossier
+import ./paint { run }
+
+pub fn draw_ripple(edit frame: Frame, app: App, ripple: Ripple) {
+  object = ripple.object
+  is_carried = app.timeline.is_carried(object)
+  verb = match (is_carried, object.is_contraband) {
+    (true, true) => "confiscate"
+    (true, false) => "take"
+    (false, _) => if ripple.site == object.home() { "put back" } else { "leave" }
+  }
+
+  frame.put(1, 2, "You {verb} {object.title} at {ripple.site}.", paint.strong)
+  if ripple.things.is_empty() {
+    frame.put(1, 4, "The years go by just as they did. Nothing changes.", paint.plain)
+  } else {
+    draw_by_era(edit frame, app, 4, ripple.things)
+  }
+
+  paint.key_help(edit frame, [
+    ("Enter", "go on"),
+    ("✓", "now happens"),
+    ("✗", "now doesn't"),
+    ("♥", "the town's wish"),
+  ])
+}
+
+// Lists the things in a column for each era. Nothing can have changed by the first.
+pub fn draw_by_era(edit frame: Frame, app: App, top: Int, things: [Thing]) {
+  for index, era in Era.all[1..] {
+    left = 1 + 26 * index
+    frame.put_row(left, top, [run("by {era.year} "), run("─".repeat(17), paint.faint)])
+    for row, thing in things.filter(candidate => candidate.site().era == era) {
+      frame.put_row(left, top + 1 + row, dossier.label(app, thing))
+    }
+  }
+}
