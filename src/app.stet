@@ -4,7 +4,7 @@ import ./street { Direction, Spot }
 import ./timeline { Timeline }
 import ./town { Era, Object, Site, Thing }
 
-pub type Command = step(Direction) | stride(Direction) | travel(Era) | act | back | quit
+pub type Command = step(Direction) | stride(Direction) | travel(Era) | act | back | satchel | quit
 
 // The officer is inside a workshop, with one row of its list selected.
 pub data Visit { site: Site, row: Size = 0 }
@@ -16,7 +16,7 @@ pub type Item = thing(Thing) | object(Object)
 pub data Ripple { object: Object, site: Site, things: List<Thing> }
 
 // A page covers the street or the workshop until it's closed.
-pub type Page = | ripple(Ripple)
+pub type Page = ripple(Ripple) | satchel(row: Size)
 
 pub type App {
   pub readonly timeline: Timeline = Timeline.new(),
@@ -43,6 +43,8 @@ pub fn App.items_at(self, site: Site) -> List<Item> {
 pub fn App.obey(edit self, command: Command) {
   if command is :quit {
     @has_quit = true
+  } else if command is :satchel {
+    @page = if @page is some(:satchel(_)) { none } else { :satchel(0) }
   } else if @page is some(page) {
     @obey_on_page(command, page)
   } else if @visit is some(visit) {
@@ -80,7 +82,27 @@ fn App.obey_indoors(edit self, command: Command, visit: Visit) {
 fn App.obey_on_page(edit self, command: Command, page: Page) {
   match page {
     :ripple(_) => if command is :act | :back { @page = none }
+    :satchel(row) => @obey_in_satchel(command, row)
   }
+}
+
+fn App.obey_in_satchel(edit self, command: Command, row: Size) {
+  objects = @timeline.displaced()
+  match command {
+    :step(direction) => @page = :satchel(next_row(row, direction, objects.size))
+    :act => if objects.get(row) is some(object) and @visit is some(visit) {
+      @leave(object, visit.site)
+    }
+    :back => @page = none
+    else => {}
+  }
+}
+
+fn App.leave(edit self, object: Object, site: Site) {
+  before = @timeline
+  @timeline.leave(object, site) catch _ { return }  // The satchel's page already shows the reason.
+  @notebook.note_left(object, site)
+  @show_ripple(object, site, before)
 }
 
 fn App.pick_up(edit self, object: Object, site: Site) {

@@ -17,6 +17,7 @@ pub table command(key: Key, mods: Mods) -> Command? {
   :char('4')            | :plain           => :travel(:georgian)
   :enter or :char(' ')  | :plain           => :act
   :escape or :backspace | :plain           => :back
+  :char('s')            | :plain           => :satchel
   :char('q')            | :plain           => :quit
   else                                     => none
 }

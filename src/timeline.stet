@@ -15,7 +15,10 @@ pub type Timeline { pub readonly whereabouts: Whereabouts, pub readonly history:
     }
   }
 
-pub type Refusal = not_here | not_carried | before_its_time | not_where_it_was_seized
+pub type NotHere {}
+
+// Why an object can't be left at a site.
+pub type Refusal = not_carried | before_its_time | not_where_it_was_seized
 
 pub fn Timeline.new() -> Timeline {
   Timeline { whereabouts: as_found, history: chronicle.history(as_found) }
@@ -27,7 +30,10 @@ pub fn Timeline.site_of(self, object: Object) -> Site? { @whereabouts[Int(object
 
 pub fn Timeline.is_carried(self, object: Object) -> Bool { @site_of(object) is none }
 
-pub fn Timeline.satchel(self) -> List<Object> { Object.all.filter(object => @is_carried(object)) }
+// Returns the objects that aren't where the officer found them.
+pub fn Timeline.displaced(self) -> List<Object> {
+  Object.all.filter(object => @site_of(object) != object.home())
+}
 
 spec fn moved_only(object: Object, to: Site?, before: Whereabouts, after: Whereabouts) -> Bool {
   every other: Object {
@@ -51,10 +57,17 @@ pub fn Timeline.pick_up(edit self, object: Object, here: Site) {
 
   claim is_same_through(here.era.year, @history, old @history)
 
-  if @site_of(object) != here { fail Refusal.not_here }
+  if @site_of(object) != here { fail NotHere {} }
   @whereabouts[Int(object)] = none
   @history = chronicle.history(@whereabouts)
   proof earlier_times_agree(here.era.year, self, old self)
+}
+
+pub fn Timeline.refusal_to_leave(self, object: Object, here: Site) -> Refusal? {
+  if not @is_carried(object) { return :not_carried }
+  if object.is_contraband and here != object.home() { return :not_where_it_was_seized }
+  if here.era.year < object.era.year { return :before_its_time }
+  none
 }
 
 pub fn Timeline.leave(edit self, object: Object, here: Site) {
@@ -68,9 +81,7 @@ pub fn Timeline.leave(edit self, object: Object, here: Site) {
 
   claim is_same_through(here.era.year, @history, old @history)
 
-  if not @is_carried(object) { fail Refusal.not_carried }
-  if object.is_contraband and here != object.home() { fail Refusal.not_where_it_was_seized }
-  if here.era.year < object.era.year { fail Refusal.before_its_time }
+  if @refusal_to_leave(object, here) is some(refusal) { fail refusal }
   @whereabouts[Int(object)] = here
   @history = chronicle.history(@whereabouts)
   proof earlier_times_agree(here.era.year, self, old self)

@@ -63,13 +63,13 @@ test "putting everything back, in any order, restores the town" (moves: List<Mov
 test "confiscating the skate stops the dances, and so the wedding" {
   var timeline = Timeline.new()
   timeline.pick_up(:skate, Object.skate.home())
-  expect timeline.satchel() == [Object.skate]
+  expect timeline.displaced() == [Object.skate]
   expect timeline.differences(Timeline.new()) == [Thing.caged_bearings, :dances, :wedding]
 }
 
 test "an object has to be at hand" {
   var timeline = Timeline.new()
-  expect timeline.pick_up(:fiddle, Site { place: :chapel, era: :georgian }) fails :not_here
+  expect timeline.pick_up(:fiddle, Site { place: :chapel, era: :georgian }) fails NotHere {}
   expect timeline.leave(:fiddle, Object.fiddle.home()) fails :not_carried
 }
 

@@ -8,6 +8,7 @@ import ./screens/changes
 import ./screens/indoors
 import ./screens/outdoors
 import ./screens/paint
+import ./screens/satchel
 import ./town { Era, wishes }
 
 const beat_length = 200ms
@@ -41,6 +42,7 @@ fn page(app: App, beat: Int) -> Frame {
   if app.page is some(open) {
     match open {
       :ripple(ripple) => changes.draw_ripple(edit frame, app, ripple)
+      :satchel(row) => satchel.draw(edit frame, app, row)
     }
   } else if app.visit is some(visit) {
     indoors.draw(edit frame, app, visit, beat)

@@ -70,3 +70,28 @@ test "confiscating an object shows all that went with it" {
 test "a ferry runs where the bridge was" {
   expect screen_after(trace_the_spinner + "j\r\r\x1b4").contains("┬──────────┬")
 }
+
+test "putting contraband back brings back what it supported" {
+  screen = screen_after(trace_the_spinner + "j\r\rs\r")
+  expect screen.contains("You put back a fidget spinner") and screen.contains("✓♥ the stone bridge")
+  expect screen.contains("Seized 0/4  Kept 5/5  Disruption 0")
+}
+
+test "contraband can't be left anywhere else" {
+  screen = screen_after(trace_the_spinner + "j\r\r2s\r")
+  expect screen.contains("Evidence can only be put back") and screen.contains("Seized 1/4")
+}
+
+// Takes the sketchbook from the chapel in 1420, and goes into the wheelyard.
+const fetch_the_sketchbook = "1LKH\rj\r\r\x1bLJH\r"
+
+test "an honest object can be left in a workshop, and the satchel remembers where" {
+  screen = screen_after(fetch_the_sketchbook + "s\r")
+  expect screen.contains("✓  the treadwheel") and screen.contains("✓♥ the spire")
+  expect screen_after(fetch_the_sketchbook + "s\rs").contains("left it at the Wheelyard in 1420")
+}
+
+test "an object left too late does nothing, and one can't be left in the street" {
+  expect screen_after(fetch_the_sketchbook + "2s\r").contains("Nothing changes.")
+  expect screen_after(fetch_the_sketchbook + "\x1bs\r").contains("Step into a workshop")
+}

@@ -23,7 +23,12 @@ pub fn draw(edit frame: Frame, app: App, visit: Visit, beat: Int) {
     none => [[run("{keeper} has nothing to show you but the weather.")]]
   })
 
-  paint.key_help(edit frame, [("↑↓", "choose"), ("1-4", "era"), ("Esc", "street")])
+  paint.key_help(edit frame, [
+    ("↑↓", "choose"),
+    ("1-4", "era"),
+    ("s", "leave something"),
+    ("Esc", "street"),
+  ])
 }
 
 fn interview(app: App, thing: Thing) -> List<Paragraph> {

@@ -23,6 +23,7 @@ pub fn draw(edit frame: Frame, app: App, beat: Int) {
     ("arrows", "walk"),
     ("Enter", "inspect"),
     ("1-4", "era"),
+    ("s", "satchel"),
     ("q", "quit"),
   ])
 }
