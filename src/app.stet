@@ -4,7 +4,16 @@ import ./street { Direction, Spot }
 import ./timeline { Timeline }
 import ./town { Era, Object, Site, Thing }
 
-pub type Command = step(Direction) | stride(Direction) | travel(Era) | act | back | satchel | quit
+pub type Command =
+  | step(Direction)
+  | stride(Direction)
+  | travel(Era)
+  | act
+  | back
+  | satchel
+  | notebook
+  | follow(cause: Size)
+  | quit
 
 // The officer is inside a workshop, with one row of its list selected.
 pub data Visit { site: Site, row: Size = 0 }
@@ -15,8 +24,11 @@ pub type Item = thing(Thing) | object(Object)
 // An object has been moved at a site, and these things have come or gone because of it.
 pub data Ripple { object: Object, site: Site, things: List<Thing> }
 
+// The notebook is open at a thing, which was reached by following causes from those in `trail`.
+pub data Reading { thing: Thing, trail: List<Thing> = [] }
+
 // A page covers the street or the workshop until it's closed.
-pub type Page = ripple(Ripple) | satchel(row: Size)
+pub type Page = ripple(Ripple) | satchel(row: Size) | notebook(Reading)
 
 pub type App {
   pub readonly timeline: Timeline = Timeline.new(),
@@ -45,6 +57,9 @@ pub fn App.obey(edit self, command: Command) {
     @has_quit = true
   } else if command is :satchel {
     @page = if @page is some(:satchel(_)) { none } else { :satchel(0) }
+  } else if command is :notebook {
+    reading = Reading { thing: @thing_in_view() }
+    @page = if @page is some(:notebook(_)) { none } else { :notebook(reading) }
   } else if @page is some(page) {
     @obey_on_page(command, page)
   } else if @visit is some(visit) {
@@ -83,6 +98,7 @@ fn App.obey_on_page(edit self, command: Command, page: Page) {
   match page {
     :ripple(_) => if command is :act | :back { @page = none }
     :satchel(row) => @obey_in_satchel(command, row)
+    :notebook(reading) => @obey_in_notebook(command, reading)
   }
 }
 
@@ -95,6 +111,33 @@ fn App.obey_in_satchel(edit self, command: Command, row: Size) {
     }
     :back => @page = none
     else => {}
+  }
+}
+
+fn App.obey_in_notebook(edit self, command: Command, take reading: Reading) {
+  match command {
+    :step(:west) => if reading.trail.pop() is some(effect) { reading.thing = effect }
+    :step(direction) => {
+      things = @notebook.things()
+      row = things.find(reading.thing) else panic("the notebook only opens at what it knows")
+      reading.thing = things[next_row(row, direction, things.size)]
+    }
+    :follow(index) => if @notebook.has_asked(reading.thing)
+        and notebook.causes_of(reading.thing).get(index) is some(:thing(cause)) {
+      reading.trail.push(replace(edit reading.thing, cause))
+    }
+    else => {}
+  }
+
+  @page = if command is :back { none } else { :notebook(reading) }
+}
+
+// The notebook opens at what's selected in the workshop, or else at where the case began.
+fn App.thing_in_view(self) -> Thing {
+  if @visit is some(visit) and @items_at(visit.site).get(visit.row) is some(:thing(thing)) {
+    thing
+  } else {
+    :bicycles
   }
 }
 

@@ -18,6 +18,13 @@ pub table command(key: Key, mods: Mods) -> Command? {
   :enter or :char(' ')  | :plain           => :act
   :escape or :backspace | :plain           => :back
   :char('s')            | :plain           => :satchel
+  :char('n')            | :plain           => :notebook
+  :char('a')            | :plain           => :follow(0)
+  :char('b')            | :plain           => :follow(1)
+  :char('c')            | :plain           => :follow(2)
+  :char('d')            | :plain           => :follow(3)
+  :char('e')            | :plain           => :follow(4)
+  :char('f')            | :plain           => :follow(5)
   :char('q')            | :plain           => :quit
   else                                     => none
 }

@@ -4,6 +4,7 @@ import extra/tui { Frame }
 import ./app { App }
 import ./keys
 import ./report
+import ./screens/casebook
 import ./screens/changes
 import ./screens/indoors
 import ./screens/outdoors
@@ -42,6 +43,7 @@ fn page(app: App, beat: Int) -> Frame {
   if app.page is some(open) {
     match open {
       :ripple(ripple) => changes.draw_ripple(edit frame, app, ripple)
+      :notebook(reading) => casebook.draw(edit frame, app, reading)
       :satchel(row) => satchel.draw(edit frame, app, row)
     }
   } else if app.visit is some(visit) {

@@ -95,3 +95,21 @@ test "an object left too late does nothing, and one can't be left in the street"
   expect screen_after(fetch_the_sketchbook + "2s\r").contains("Nothing changes.")
   expect screen_after(fetch_the_sketchbook + "\x1bs\r").contains("Step into a workshop")
 }
+
+test "the notebook follows a cause, says who to ask, and retraces its steps" {
+  expect screen_after("\r\rn").contains("a ✓ ball-race wheels")
+  expect screen_after("\r\rna").contains("Ask Humility Spoke, at the Wheelyard in")
+  expect screen_after("\r\rna").contains("Leads to bicycles.")
+  expect screen_after("\r\rnah") == screen_after("\r\rn")
+}
+
+test "the notebook gives away nothing that hasn't been asked" {
+  expect screen_after("na") == screen_after("n")
+  expect not screen_after("n").contains("ball-race")
+}
+
+test "the street marks leads and traced contraband" {
+  expect not screen_after("3").contains("Wheelyard ?")
+  expect screen_after("\r\r\x1b3").contains("Wheelyard ?")
+  expect screen_after(trace_the_spinner + "\x1b").contains("Mill ◆")
+}

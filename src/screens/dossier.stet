@@ -82,9 +82,10 @@ pub fn describe(app: App, thing: Thing) -> List<Paragraph> {
   lines
 }
 
-// Returns each set of causes, with what the craftsperson says of it.
-pub fn testimony(app: App, thing: Thing) -> List<Paragraph> {
-  var lines = List<Paragraph>()
+// Returns each set of causes, with what the craftsperson says of it. With `has_letters`, a cause
+// that can be followed is marked with its key.
+pub fn testimony(app: App, thing: Thing, has_letters: Bool = false) -> List<Paragraph> {
+  var lines = List<Paragraph>(), position = 0
   for index, way in chronicle.entry(thing).ways {
     lines.push([run(if index == 0 { "" } else { "or" }, paint.faint)])
     is_complete = way.is_complete(app.timeline.history, app.timeline.whereabouts)
@@ -95,7 +96,16 @@ pub fn testimony(app: App, thing: Thing) -> List<Paragraph> {
       ])
     }
 
-    for cause in way.causes { lines.push([run("  ")] + cause_line(app, cause)) }
+    for cause in way.causes {
+      letter = if has_letters and cause is :thing(_) {
+        "abcdef"[position..position + 1]
+      } else {
+        " "
+      }
+
+      lines.push([run("{letter} ", paint.key)] + cause_line(app, cause))
+      position += 1
+    }
   }
 
   lines

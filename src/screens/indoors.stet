@@ -27,6 +27,7 @@ pub fn draw(edit frame: Frame, app: App, visit: Visit, beat: Int) {
     ("↑↓", "choose"),
     ("1-4", "era"),
     ("s", "leave something"),
+    ("n", "notebook"),
     ("Esc", "street"),
   ])
 }

@@ -3,7 +3,7 @@ import extra/tui { Frame, Style }
 import /src/app { App }
 import /src/story/people
 import /src/street
-import /src/town { Place }
+import /src/town { Place, Site }
 import ./dossier
 import ./paint { run }
 import ./scene { Scene }
@@ -14,6 +14,13 @@ pub fn draw(edit frame: Frame, app: App, beat: Int) {
     (middle, row) = scene.position(street.door(place))
     style = if app.spot.place() == place { paint.selected } else { paint.plain }
     paint.centered(edit frame, middle, row - 1, " {place.title} ", style)
+    draw_lead(
+      edit frame,
+      app,
+      Site { place, era: app.era },
+      middle + (place.title.size + 3) / 2,
+      row - 1,
+    )
   }
 
   (column, row) = scene.position(app.spot)
@@ -24,8 +31,19 @@ pub fn draw(edit frame: Frame, app: App, beat: Int) {
     ("Enter", "inspect"),
     ("1-4", "era"),
     ("s", "satchel"),
+    ("n", "notebook"),
     ("q", "quit"),
   ])
+}
+
+// Marks a place that has traced contraband, or something that the officer has yet to ask about.
+fn draw_lead(edit frame: Frame, app: App, site: Site, column: Int, row: Int) {
+  items = app.items_at(site)
+  if items.any(item => item is :object(object) and object.is_contraband) {
+    frame.put(column, row, "◆", paint.odd)
+  } else if items.any(item => item is :thing(thing) and not app.notebook.has_asked(thing)) {
+    frame.put(column, row, "?", paint.notice)
+  }
 }
 
 // Says where the officer is, and what the notebook has on that place.

@@ -1,0 +1,30 @@
+// The screen for the notebook: all that the officer knows of, with causes that can be followed.
+import extra/tui { Frame }
+import /src/app { App, Reading }
+import /src/story/people
+import ./dossier
+import ./paint { Paragraph, run }
+
+pub fn draw(edit frame: Frame, app: App, reading: Reading) {
+  things = app.notebook.things()
+  thing = reading.thing
+  row = things.find(thing) else panic("the notebook only opens at what it knows")
+  frame.put(2, 2, "Your notebook", paint.strong)
+  paint.list(edit frame, 4, things.map(known => dossier.list_label(app, known)), row)
+
+  site = thing.site()
+  causes: List<Paragraph> = if app.notebook.has_asked(thing) {
+    dossier.testimony(app, thing, has_letters: true)
+  } else {
+    [[], [run("Ask {people.keeper(site)}, at {site}.", paint.notice)]]
+  }
+
+  effects = dossier.known_effects(app, :thing(thing))
+  paint.detail(edit frame, dossier.describe(app, thing) + causes + effects)
+  paint.key_help(edit frame, [
+    ("↑↓", "choose"),
+    ("a-f", "follow a cause"),
+    ("←", "retrace"),
+    ("Esc", "close"),
+  ])
+}
