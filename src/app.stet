@@ -1,5 +1,6 @@
 // The state of a game, and what each of the player's commands does to it.
 import ./notebook { Notebook }
+import ./report
 import ./street { Direction, Spot }
 import ./timeline { Timeline }
 import ./town { Era, Object, Site, Thing }
@@ -13,6 +14,9 @@ pub type Command =
   | satchel
   | notebook
   | follow(cause: Size)
+  | report
+  | orders
+  | yes
   | quit
 
 // The officer is inside a workshop, with one row of its list selected.
@@ -28,7 +32,14 @@ pub data Ripple { object: Object, site: Site, things: List<Thing> }
 pub data Reading { thing: Thing, trail: List<Thing> = [] }
 
 // A page covers the street or the workshop until it's closed.
-pub type Page = ripple(Ripple) | satchel(row: Size) | notebook(Reading)
+pub type Page =
+  | ripple(Ripple)
+  | satchel(row: Size)
+  | notebook(Reading)
+  | orders
+  | report
+  | verdict
+  | resignation
 
 pub type App {
   pub readonly timeline: Timeline = Timeline.new(),
@@ -36,7 +47,7 @@ pub type App {
   pub readonly era: Era = :georgian,
   pub readonly spot: Spot = street.door(:yard),
   pub readonly visit: Visit? = none,
-  pub readonly page: Page? = none,
+  pub readonly page: Page? = :orders,
   pub readonly has_quit: Bool = false,
 }
 
@@ -53,19 +64,23 @@ pub fn App.items_at(self, site: Site) -> List<Item> {
 }
 
 pub fn App.obey(edit self, command: Command) {
-  if command is :quit {
-    @has_quit = true
-  } else if command is :satchel {
-    @page = if @page is some(:satchel(_)) { none } else { :satchel(0) }
-  } else if command is :notebook {
-    reading = Reading { thing: @thing_in_view() }
-    @page = if @page is some(:notebook(_)) { none } else { :notebook(reading) }
-  } else if @page is some(page) {
-    @obey_on_page(command, page)
-  } else if @visit is some(visit) {
-    @obey_indoors(command, visit)
-  } else {
-    @obey_outdoors(command)
+  match (command, @page) {
+    (:quit, some(:verdict)) | (:yes, some(:resignation)) => @has_quit = true
+    // The key that opens a page also closes it.
+    (:satchel, some(:satchel(_))) | (:notebook, some(:notebook(_))) => @page = none
+    (:report, some(:report)) | (:orders, some(:orders)) => @page = none
+    (:back, some(_)) => @page = none
+    (:quit, _) => @page = :resignation
+    (:satchel, _) => @page = :satchel(0)
+    (:notebook, _) => @page = :notebook(Reading { thing: @thing_in_view() })
+    (:report, _) => @page = :report
+    (:orders, _) => @page = :orders
+    (_, some(page)) => @obey_on_page(command, page)
+    (_, none) => if @visit is some(visit) {
+      @obey_indoors(command, visit)
+    } else {
+      @obey_outdoors(command)
+    }
   }
 }
 
@@ -96,7 +111,9 @@ fn App.obey_indoors(edit self, command: Command, visit: Visit) {
 
 fn App.obey_on_page(edit self, command: Command, page: Page) {
   match page {
-    :ripple(_) => if command is :act | :back { @page = none }
+    :ripple(_) | :orders | :verdict => if command is :act { @page = none }
+    :report => if command is :act and report.is_acceptable(@timeline) { @page = :verdict }
+    :resignation => {}
     :satchel(row) => @obey_in_satchel(command, row)
     :notebook(reading) => @obey_in_notebook(command, reading)
   }
@@ -109,7 +126,6 @@ fn App.obey_in_satchel(edit self, command: Command, row: Size) {
     :act => if objects.get(row) is some(object) and @visit is some(visit) {
       @leave(object, visit.site)
     }
-    :back => @page = none
     else => {}
   }
 }
@@ -129,7 +145,7 @@ fn App.obey_in_notebook(edit self, command: Command, take reading: Reading) {
     else => {}
   }
 
-  @page = if command is :back { none } else { :notebook(reading) }
+  @page = :notebook(reading)
 }
 
 // The notebook opens at what's selected in the workshop, or else at where the case began.

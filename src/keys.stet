@@ -25,6 +25,9 @@ pub table command(key: Key, mods: Mods) -> Command? {
   :char('d')            | :plain           => :follow(3)
   :char('e')            | :plain           => :follow(4)
   :char('f')            | :plain           => :follow(5)
+  :char('r')            | :plain           => :report
+  :char('?')            | :plain           => :orders
+  :char('y')            | :plain           => :yes
   :char('q')            | :plain           => :quit
   else                                     => none
 }

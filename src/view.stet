@@ -7,6 +7,7 @@ import ./report
 import ./screens/casebook
 import ./screens/changes
 import ./screens/indoors
+import ./screens/office
 import ./screens/outdoors
 import ./screens/paint
 import ./screens/satchel
@@ -45,6 +46,10 @@ fn page(app: App, beat: Int) -> Frame {
       :ripple(ripple) => changes.draw_ripple(edit frame, app, ripple)
       :notebook(reading) => casebook.draw(edit frame, app, reading)
       :satchel(row) => satchel.draw(edit frame, app, row)
+      :orders => office.draw_orders(edit frame)
+      :report => office.draw_report(edit frame, app)
+      :verdict => office.draw_verdict(edit frame, app)
+      :resignation => office.draw_resignation(edit frame)
     }
   } else if app.visit is some(visit) {
     indoors.draw(edit frame, app, visit, beat)

@@ -1,8 +1,9 @@
 // A Session runs the view with no terminal.
 
+// Dismisses the orders before it types the keys.
 fn screen_of_size(size: (Int, Int), typed: Str) -> Text {
   var app = App.new(), session = ui.Session.new(size)
-  session.send_keys(typed, uses_alt: false)
+  session.send_keys("\r" + typed, uses_alt: false)
   frame = session.render((edit provider) => with ui.View = edit provider { show(edit app) })
   frame.text()
 }
@@ -112,4 +113,20 @@ test "the street marks leads and traced contraband" {
   expect not screen_after("3").contains("Wheelyard ?")
   expect screen_after("\r\r\x1b3").contains("Wheelyard ?")
   expect screen_after(trace_the_spinner + "\x1b").contains("Mill ◆")
+}
+
+test "the orders can be read again" {
+  expect screen_after("?").contains("The town asks to keep")
+    and screen_after("??") == screen_after("")
+}
+
+test "the report names only traced contraband, and can't be filed early" {
+  expect not screen_after("r").contains("spinner")
+  expect screen_after(trace_the_spinner + "r").contains("◆ a fidget spinner · Mill 1420")
+  expect screen_after("r\r") == screen_after("r")
+}
+
+test "q asks before it quits" {
+  expect screen_after("q").contains("Give up the patrol?")
+    and screen_after("q\x1b") == screen_after("")
 }

@@ -36,6 +36,13 @@ pub fn item_label(app: App, item: Item) -> Paragraph {
   }
 }
 
+// Joins the titles as a sentence would: "a, b and c".
+pub fn listed(things: [Thing]) -> Text {
+  titles = things.map(thing => thing.title)
+  [_, .., last] = titles else return titles.join("")
+  "{titles[..titles.size - 1].join(", ")} and {last}"
+}
+
 pub fn describe_object(app: App, object: Object) -> List<Paragraph> {
   status = if object.is_contraband {
     run("Contraband, hidden at {object.home()}", paint.odd)
@@ -58,8 +65,7 @@ pub fn known_effects(app: App, cause: Cause) -> List<Paragraph> {
     thing => app.notebook.has_asked(thing) and notebook.causes_of(thing).has(cause)
   )
   if effects.is_empty() { return [] }
-  titles = effects.map(thing => thing.title).join(", ")
-  [[], [run("Leads to {titles}.", paint.faint)]]
+  [[], [run("Leads to {listed(effects)}.", paint.faint)]]
 }
 
 pub fn describe(app: App, thing: Thing) -> List<Paragraph> {

@@ -32,7 +32,8 @@ pub fn draw(edit frame: Frame, app: App, beat: Int) {
     ("1-4", "era"),
     ("s", "satchel"),
     ("n", "notebook"),
-    ("q", "quit"),
+    ("r", "report"),
+    ("?", "help"),
   ])
 }
 

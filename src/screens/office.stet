@@ -1,0 +1,137 @@
+// The paperwork: the officer's orders, the report, and the verdict on it.
+import extra/tui { Frame }
+import /src/app { App }
+import /src/report
+import /src/town { Object, wishes }
+import ./changes
+import ./dossier
+import ./paint { Paragraph, run }
+
+const margin = 4
+const text_columns = paint.columns - 2 * margin
+
+pub fn draw_orders(edit frame: Frame) {
+  paint.centered(
+    edit frame,
+    paint.columns / 2,
+    2,
+    "N O T H I N G   T O   D E C L A R E   Y E T",
+    paint.notice,
+  )
+  paint.paragraphs(edit frame, margin, 4, text_columns, [
+    [
+      run("Officer: there are "),
+      run("bicycles", paint.odd),
+      run(" in Oversoon, and it is 1750. Somebody has been careless with their luggage. "),
+      run("We believe that {report.contraband.size} objects were smuggled into earlier centuries."),
+    ],
+    [],
+    order(
+      "Trace them. ",
+      "Inspect whatever is out of place, and ask who taught whom. Nobody will show you contraband until an answer has named it.",
+    ),
+    order(
+      "Seize them. ",
+      "All that descends from an object goes with it, unless some other complete set of causes remains. You can always put it back.",
+    ),
+    order(
+      "Mend the damage. ",
+      "Borrow honest goods, and leave them where and when they'll do instead. They'll be missed where they were, so tread lightly.",
+    ),
+    [],
+    [run("♥ ", paint.bad), run("The town asks to keep {dossier.listed(wishes)}.")],
+    [],
+    keys("arrows", "or hjkl walk, Shift strides", "1-4", "change era"),
+    keys("Enter", "inspect, ask, take or leave", "Esc", "go back"),
+    keys("n s r", "notebook, satchel, report", "? q", "these orders, quit"),
+  ])
+  paint.key_help(edit frame, [("Enter", "patrol")])
+}
+
+fn order(lead: Str, rest: Str) -> Paragraph { [run(lead, paint.strong), run(rest)] }
+
+fn keys(first: Str, first_use: Str, second: Str, second_use: Str) -> Paragraph {
+  [
+    run(first.pad_end(8), paint.key),
+    run(first_use.pad_end(32)),
+    run(second.pad_end(5), paint.key),
+    run(second_use),
+  ]
+}
+
+pub fn draw_report(edit frame: Frame, app: App) {
+  frame.put(1, 1, "Contraband", paint.strong)
+  for row, object in report.contraband { frame.put_row(1, 2 + row, contraband_line(app, object)) }
+  frame.put(53, 1, "The town asks to keep", paint.strong)
+  for row, wish in wishes { frame.put_row(53, 2 + row, dossier.label(app, wish)) }
+
+  disrupted = report.disrupted(app.timeline)
+  frame.put_row(1, 8, [
+    run("Disruption {disrupted.size}", paint.strong),
+    run(
+      "  Honest things lost ✗ or new ✓. The job can be done with {report.least_disruption}.",
+      paint.faint,
+    ),
+  ])
+  changes.draw_by_era(edit frame, app, 9, disrupted)
+  if report.is_acceptable(app.timeline) {
+    paint.key_help(edit frame, [("Enter", "file the report"), ("Esc", "close")])
+  } else {
+    paint.key_help(edit frame, [
+      ("Esc", "close. To file this, seize everything and keep every wish."),
+    ])
+  }
+}
+
+fn contraband_line(app: App, object: Object) -> Paragraph {
+  if app.timeline.is_carried(object) {
+    [run("✓ ", paint.good), run("{object.title}, seized")]
+  } else if app.notebook.can_find(object) {
+    [
+      run("◆ {object.title}", paint.odd),
+      run(" · {object.place.title} {object.era.year}", paint.faint),
+    ]
+  } else {
+    [run("? not traced yet", paint.faint)]
+  }
+}
+
+pub fn draw_verdict(edit frame: Frame, app: App) {
+  disrupted = report.disrupted(app.timeline)
+  rank = report.rank(disrupted.size)
+  border = "═".repeat(rank.title.size + 4)
+  for row, line in ["╔{border}╗", "║  {rank.title.upper_ascii()}  ║", "╚{border}╝"] {
+    paint.centered(edit frame, paint.columns / 2, 2 + row, line, paint.good)
+  }
+
+  lost = disrupted.filter(thing => not app.timeline.stands(thing))
+  gained = disrupted.filter(thing => app.timeline.stands(thing))
+  paint.paragraphs(edit frame, margin, 6, text_columns, [
+    [
+      run(
+        "It is 1750 in Oversoon, and for once it looks it. Nan and Will cross the bridge under the spire, past the school and the hospital. They walk."
+      ),
+    ],
+    [],
+    [run("The town will never miss {dossier.listed(lost)}.")],
+    [],
+    [run("It believes that it has always had {dossier.listed(gained)}.")],
+    [],
+    order(
+      "Disruption {disrupted.size}, where the least possible is {report.least_disruption}. ",
+      rank.remark,
+    ),
+  ])
+  paint.key_help(edit frame, [("Esc", "back to the patrol"), ("q", "quit")])
+}
+
+pub fn draw_resignation(edit frame: Frame) {
+  paint.centered(
+    edit frame,
+    paint.columns / 2,
+    10,
+    "Give up the patrol? It won't be saved.",
+    paint.strong,
+  )
+  paint.key_help(edit frame, [("y", "quit"), ("Esc", "stay")])
+}
