@@ -1,4 +1,6 @@
 // A Session runs the view with no terminal.
+import ./app { Command }
+import ./player
 
 // Dismisses the orders before it types the keys.
 fn screen_of_size(size: (Int, Int), typed: Str) -> Text {
@@ -129,4 +131,13 @@ test "the report names only traced contraband, and can't be filed early" {
 test "q asks before it quits" {
   expect screen_after("q").contains("Give up the patrol?")
     and screen_after("q\x1b") == screen_after("")
+}
+
+test "every screen can be drawn, whatever is pressed" (is_informed: Bool, commands: List<Command>) {
+  var app = App.new()
+  if is_informed { player.follow_every_lead(edit app) }
+  for beat, command in commands {
+    app.obey(command)
+    expect page(app, beat).text().contains("OVERSOON")
+  }
 }

@@ -2,6 +2,7 @@
 import extra/tui { Frame }
 import /src/app { App, Reading }
 import /src/story/people
+import /src/town { Thing }
 import ./dossier
 import ./paint { Paragraph, run }
 
@@ -12,6 +13,16 @@ pub fn draw(edit frame: Frame, app: App, reading: Reading) {
   frame.put(2, 2, "Your notebook", paint.strong)
   paint.list(edit frame, 4, things.map(known => dossier.list_label(app, known)), row)
 
+  paint.detail(edit frame, account(app, thing))
+  paint.key_help(edit frame, [
+    ("↑↓", "choose"),
+    ("a-f", "follow a cause"),
+    ("←", "retrace"),
+    ("Esc", "close"),
+  ])
+}
+
+fn account(app: App, thing: Thing) -> List<Paragraph> {
   site = thing.site()
   causes: List<Paragraph> = if app.notebook.has_asked(thing) {
     dossier.testimony(app, thing, has_letters: true)
@@ -19,12 +30,5 @@ pub fn draw(edit frame: Frame, app: App, reading: Reading) {
     [[], [run("Ask {people.keeper(site)}, at {site}.", paint.notice)]]
   }
 
-  effects = dossier.known_effects(app, :thing(thing))
-  paint.detail(edit frame, dossier.describe(app, thing) + causes + effects)
-  paint.key_help(edit frame, [
-    ("↑↓", "choose"),
-    ("a-f", "follow a cause"),
-    ("←", "retrace"),
-    ("Esc", "close"),
-  ])
+  dossier.describe(app, thing) + causes + dossier.known_effects(app, :thing(thing))
 }

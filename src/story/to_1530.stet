@@ -167,8 +167,8 @@ pub const entries: List<Entry> = [
   },
   Entry {
     thing: :bridge,
-    look: "Three stone arches. The two halves of the town have finally met.",
-    absence: "A punt on a rope. It doesn't run in winter, or at lunch.",
+    look: "Three stone arches join the town's two halves.",
+    absence: "A punt on a rope. It doesn't run at lunchtime.",
     ways: [
       Way {
         causes: [:thing(:swivel_crane), :thing(:miller_fortune)],
@@ -181,8 +181,8 @@ pub const entries: List<Entry> = [
       },
       Way {
         causes: [:thing(:treadwheel), :thing(:wool_fortune)],
-        story: "The weavers put in money too, being tired of wet cloth.",
-        hint: "And the weavers might have paid, if the Querns couldn't.",
+        story: "The weavers chipped in, tired of wet cloth.",
+        hint: "And the weavers might have paid for it.",
       },
     ],
   },

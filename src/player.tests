@@ -1,0 +1,59 @@
+// A player for tests, who does everything by the game's own commands.
+import ./app { App, Item }
+import ./street { Direction }
+import ./town { Object, Site, Thing }
+
+pub fn go_into(edit app: App, site: Site) {
+  for _ in 0..2 { app.obey(:back) }
+  door = street.door(site.place)
+  if app.spot != door {
+    walk_to_column(edit app, nearest_lane(app.spot.x))
+    app.obey(:stride(:north))
+    walk_to_column(edit app, nearest_lane(door.x))
+    if door.y == street.low_street { app.obey(:stride(:south)) }
+    walk_to_column(edit app, door.x)
+  }
+
+  app.obey(:travel(site.era))
+  app.obey(:act)
+  expect app.visit?.site == site
+}
+
+fn nearest_lane(x: Int) -> Int {
+  street.lanes[if x < street.length / 2 { 0 } else { 1 }]
+}
+
+fn walk_to_column(edit app: App, x: Int) {
+  direction: Direction = if x < app.spot.x { :west } else { :east }
+  for _ in 0..(x - app.spot.x).abs() { app.obey(:step(direction)) }
+}
+
+fn choose(edit app: App, row: Size?) {
+  for _ in 0..(row else panic("it isn't in the list")) { app.obey(:step(:south)) }
+  app.obey(:act)
+}
+
+pub fn ask(edit app: App, thing: Thing) {
+  go_into(edit app, thing.site())
+  choose(edit app, app.items_at(thing.site()).find(Item.thing(thing)))
+}
+
+pub fn pick_up(edit app: App, object: Object) {
+  site = app.timeline.site_of(object) else panic("it's in the satchel")
+  go_into(edit app, site)
+  choose(edit app, app.items_at(site).find(Item.object(object)))
+}
+
+pub fn leave(edit app: App, object: Object, site: Site) {
+  go_into(edit app, site)
+  app.obey(:satchel)
+  choose(edit app, app.timeline.displaced().find(object))
+}
+
+// Asks about everything in the notebook, until no answer brings up anything new.
+pub fn follow_every_lead(edit app: App) {
+  while app.notebook.things().first_where(thing => not app.notebook.has_asked(thing))
+      is some(lead) {
+    ask(edit app, lead)
+  }
+}
