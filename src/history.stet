@@ -129,7 +129,5 @@ pub proof fn only_later_times_change(
   spec entry = chronicle.entries[index]
   prove every way in entry.ways {
     every cause in way.causes { is_present(cause, with_a, a) == is_present(cause, with_b, b) }
-  } by {
-    prove cause.comes_before(entry.thing)
   }
 }
