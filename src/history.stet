@@ -1,6 +1,5 @@
 // Works out the town's history from where the objects are. This module has the rules of cause and
 // effect, and knows none of the story.
-import arrays
 import ./town { Era, Object, Place, Site, Thing }
 
 pub type Cause =
@@ -42,7 +41,13 @@ pub fn Chronicle.entry(self, thing: Thing) -> read Entry { @entries[Int(thing)] 
 // Where each object is, in the order of `Object`. One that has no site is in the officer's satchel.
 pub type Whereabouts = [Site?; Object.all.size]
 
-pub const as_found: Whereabouts = arrays.map(Object.all, object => some(object.home()))
+pub const as_found = all_at_home()
+
+fn all_at_home() -> Whereabouts {
+  var whereabouts: Whereabouts = [none; Object.all.size]
+  for object in Object.all { whereabouts[Int(object)] = object.home() }
+  whereabouts
+}
 
 // Whether each thing stands, in the order of `Thing`.
 pub type History = List<Bool>
