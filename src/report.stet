@@ -35,9 +35,9 @@ pub fn disrupted(timeline: Timeline) -> List<Thing> {
 }
 
 pub table Rank | title: Str           | remark: Str {
-  flawless     | "Nothing to Declare" | "It can't be done more gently. Nobody will ever know to thank you."
-  light        | "A Light Touch"      | "A few people pause on the stairs, and wonder what they came up for."
-  heavy        | "Heavy Boots"        | "The town is legal, but it has the look of a searched suitcase."
+  flawless     | "Nothing to Declare" | "Nobody will ever know to thank you."
+  light        | "A Light Touch"      | "A few people wonder what they came upstairs for."
+  heavy        | "Heavy Boots"        | "The town has the look of a searched suitcase."
 }
 
 pub fn rank(disruption: Int) -> Rank {

@@ -28,15 +28,18 @@ pub fn draw_orders(edit frame: Frame) {
     [],
     order(
       "Trace them. ",
-      "Inspect whatever is out of place, and ask who taught whom. Nobody will show you contraband until an answer has named it.",
+      "Inspect whatever is out of place, and ask who taught whom. Nobody will show you "
+        + "contraband until an answer has named it.",
     ),
     order(
       "Seize them. ",
-      "All that descends from an object goes with it, unless some other complete set of causes remains. You can always put it back.",
+      "All that descends from an object goes with it, unless some other complete set of "
+        + "causes remains. You can always put it back.",
     ),
     order(
       "Mend the damage. ",
-      "Borrow honest goods, and leave them where and when they'll do instead. They'll be missed where they were, so tread lightly.",
+      "Borrow honest goods, and leave them where and when they'll do instead. They'll be "
+        + "missed where they were, so tread lightly.",
     ),
     [],
     [run("♥ ", paint.bad), run("The town asks to keep {dossier.listed(wishes)}.")],
@@ -109,7 +112,8 @@ pub fn draw_verdict(edit frame: Frame, app: App) {
   paint.paragraphs(edit frame, margin, 6, text_columns, [
     [
       run(
-        "It is 1750 in Oversoon, and for once it looks it. Nan and Will cross the bridge under the spire, past the school and the hospital. They walk."
+        "It is 1750 in Oversoon, and for once it looks it. Nan and Will cross the bridge under "
+          + "the spire, past the school and the hospital. They walk."
       ),
     ],
     [],

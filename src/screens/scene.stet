@@ -40,10 +40,34 @@ const houses: List<House> = [
 data Fashion { roof: Str, roof_color: Color, wall: Str, wall_color: Color, paving: Str }
 
 table fashion(era: Era) -> Fashion {
-  :medieval => Fashion { roof: "▒", roof_color: :numbered(178), wall: " ", wall_color: :numbered(137), paving: ".  ,   " }
-  :tudor    => Fashion { roof: "▓", roof_color: :numbered(130), wall: "╳", wall_color: :numbered(180), paving: ". . ." }
-  :stuart   => Fashion { roof: "█", roof_color: :numbered(166), wall: "░", wall_color: :numbered(173), paving: "·." }
-  :georgian => Fashion { roof: "█", roof_color: :numbered(67), wall: " ", wall_color: :numbered(248), paving: "╌" }
+  :medieval => Fashion {
+    roof: "▒",
+    roof_color: :numbered(178),
+    wall: " ",
+    wall_color: :numbered(137),
+    paving: ".  ,   ",
+  }
+  :tudor    => Fashion {
+    roof: "▓",
+    roof_color: :numbered(130),
+    wall: "╳",
+    wall_color: :numbered(180),
+    paving: ". . .",
+  }
+  :stuart   => Fashion {
+    roof: "█",
+    roof_color: :numbered(166),
+    wall: "░",
+    wall_color: :numbered(173),
+    paving: "·.",
+  }
+  :georgian => Fashion {
+    roof: "█",
+    roof_color: :numbered(67),
+    wall: " ",
+    wall_color: :numbered(248),
+    paving: "╌",
+  }
 }
 
 const stone = Style { color: :numbered(246) }
