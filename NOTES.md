@@ -11,3 +11,12 @@
 4. No object is ever lost or doubled, and I can never leave one in a time before its own.
 5. My report is accepted just when all the contraband is seized and everything that the town asked for stands. No out-of-place invention is left then.
 6. I can always finish: asking around leads to every smuggled object, and the least disruption that the game names can be reached and can't be beaten.
+
+## Other rules
+- Each thing has a year of its own, and is seen and asked about at the first visit after it. So an object's effects first show in the next era, and nothing left in 1750 has any.
+- Contraband stays hidden until an answer names it as a cause. Any answer will do, even one about something honest.
+- An answer gives all of a thing's sets of causes. A substitute is only hinted at until the right object has been left in the right place and era.
+- The officer can ask about anything in the notebook, even if it no longer stands or never did. The notebook forgets nothing, and always shows the present state of history.
+- Honest goods can be left in any workshop of their own era or a later one, and the satchel has no limit. One that's left in the wrong place, or kept, supports nothing.
+- When there's no bridge there's a ferry, so no change cuts off part of the town.
+- The best rank needs the least disruption, and the middle one allows four more. The patrol can go on after a report is filed.
