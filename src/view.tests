@@ -51,6 +51,104 @@ test "an answer hints at a substitute without naming it" {
   expect screen.contains("✗ a substitute · Mill 1420") and not screen.contains("handbell")
 }
 
+// Returns the part of each line that's in these columns, and leaves out those that are blank.
+fn columns_of(lines: [Str], left: Size, right: Size) -> List<Text> {
+  lines
+    .map(line => {
+      var part = ""
+      for column, char in line.char_list() {
+        if left <= column < right { part.push_char(char) }
+      }
+
+      copy part.trim_end()
+    })
+    .filter(part => not part.is_empty())
+}
+
+// The rows of a workshop's list, with their marks.
+fn list_on(screen: Str) -> List<Text> { columns_of(screen.lines()[11..23], 0, 29) }
+
+// The lines on the right side, beginning with the heading.
+fn detail_on(screen: Str) -> List<Text> { columns_of(screen.lines()[2..23], 32, 80) }
+
+fn marked_row(screen: Str) -> Text? { list_on(screen).first_where(row => row.starts_with("▶")) }
+
+fn causes_on(screen: Str) -> List<Text> {
+  detail_on(screen)
+    .filter(line => line == "or" or line.contains(" · "))
+    .map(line => copy line.trim().cut_text(" · ").0)
+}
+
+// Goes into the Weavers in 1750. The answer names two things that go above the fortune in the list.
+const ask_about_the_fortune = "LKLLLLJH\rjj\r"
+
+const weavers_after_asking: List<Text> = [
+  "  !  balloon sewing ?",
+  "  ✗  printed cloth ?",
+  "  ✗  silk weaving ?",
+  "  !  the balloon ?",
+  "▶ ✓  the Fuller fortune",
+]
+
+test "a thing stays chosen when its answer adds rows above it" {
+  screen = screen_after(ask_about_the_fortune)
+  expect list_on(screen) == weavers_after_asking
+  expect detail_on(screen)[0] == "The Fuller fortune" and screen.contains("A guinea a ride")
+  expect causes_on(screen).join(", ")
+    == "✓ the balloon, ✓ the stone bridge, or, "
+      + "✗ printed cloth, ✓ lacemaking, or, ✗ silk weaving, ✓ the coaching trade"
+}
+
+test "asking again changes nothing" {
+  screen = screen_after(ask_about_the_fortune + "\r")
+  expect screen == screen_after(ask_about_the_fortune)
+  expect list_on(screen) == weavers_after_asking
+}
+
+test "the notebook and the arrows carry on from what was asked about" {
+  expect detail_on(screen_after(ask_about_the_fortune + "n"))[0] == "The Fuller fortune"
+  expect marked_row(screen_after(ask_about_the_fortune + "nn\x1b[A")) == "▶ !  the balloon ?"
+}
+
+test "a thing stays chosen when some of its causes were listed already" {
+  hear_of_silk = "LKLLLLL\rj\r\x7fHJH\r"  // from Mulberry Walk, at the Apothecary
+  expect list_on(screen_after(hear_of_silk)) == [
+    "▶ !  balloon sewing ?",
+    "  ✗  silk weaving ?",
+    "  !  the balloon ?",
+    "  ✓  the Fuller fortune ?",
+  ]
+
+  screen = screen_after(hear_of_silk + "jjj\r")
+  expect list_on(screen) == weavers_after_asking and screen.contains("A guinea a ride")
+}
+
+test "a thing that didn't happen stays chosen" {
+  take_the_flask = "LKLLLLJL2\rk\r\r\x7f"
+  screen = screen_after(take_the_flask + "HH4\rjj\r")
+  expect marked_row(screen) == "▶ ✗  the Fuller fortune"
+  expect screen.contains("didn't happen in 1726")
+  expect causes_on(screen).join(", ")
+    == "✗ the balloon, ✓ the stone bridge, or, "
+      + "✗ printed cloth, ✓ lacemaking, or, ✗ silk weaving, ✓ the coaching trade"
+}
+
+test "asking leaves an object where it is, at the end of the list" {
+  bring_the_fiddle = "LKH3\rk\r\r\x7fLLLLLJH4\rs\r\r"
+  screen = screen_after(bring_the_fiddle + "jj\r")
+  expect list_on(screen) == weavers_after_asking + ["  ◆  a fiddle"]
+  expect screen.contains("A guinea a ride")
+
+  below = screen_after(bring_the_fiddle + "jj\r\x1b[B")
+  expect marked_row(below) == "▶ ◆  a fiddle"
+  expect below.contains("Take it") and below.contains("Weavers, 1750")
+}
+
+test "the first question of the game is about the bicycles" {
+  screen = screen_after("\r\r")
+  expect marked_row(screen) == "▶ !  bicycles" and screen.contains("Father taught me the hubs")
+}
+
 test "the officer can change era without going outside" {
   expect screen_after("\r2").contains("The swivel crane")
 }
