@@ -63,7 +63,24 @@ pub fn App.items_at(self, site: Site) -> List<Item> {
     + objects.map(object => Item.object(object))
 }
 
+// Returns what's chosen in the workshop's list.
+fn App.chosen(self) -> Item? {
+  visit = try @visit
+  @items_at(visit.site).get(visit.row)
+}
+
 pub fn App.obey(edit self, command: Command) {
+  // Asking about a thing leaves it chosen and in view, asks about nothing else and moves nothing.
+  claim if command is :act and old @page is none and old @chosen() is some(:thing(thing)) {
+    @chosen() == Item.thing(thing)
+      and @page is none
+      and @visit?.site == (old @visit)?.site
+      and @timeline == old @timeline
+      and every other: Thing {
+        @notebook.has_asked(other) == (other == thing or (old @notebook).has_asked(other))
+      }
+  }
+
   match (command, @page) {
     (:quit, some(:verdict)) | (:yes, some(:resignation)) => @has_quit = true
     // The key that opens a page also closes it.

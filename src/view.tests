@@ -1,6 +1,9 @@
 // A Session runs the view with no terminal.
-import ./app { Command }
+import random
+import ./app { Command, Item }
+import ./notebook
 import ./player
+import ./town { Object, Site, Thing }
 
 // Dismisses the orders before it types the keys.
 fn screen_of_size(size: (Int, Int), typed: Str) -> Text {
@@ -147,6 +150,64 @@ test "asking leaves an object where it is, at the end of the list" {
 test "the first question of the game is about the bicycles" {
   screen = screen_after("\r\r")
   expect marked_row(screen) == "▶ !  bicycles" and screen.contains("Father taught me the hubs")
+}
+
+// Expects the screen to have its marker on this item, and the item's account beside it.
+fn expect_chosen(app: App, item: Item) {
+  title = match item {
+    :thing(thing) => thing.title
+    :object(object) => object.title
+  }
+
+  screen = page(app, 0).text()
+  expect marked_row(screen) is some(row) and row.trim_suffix(" ?").ends_with(" {title}")
+  expect detail_on(screen)[0] == paint.capitalized(title)
+}
+
+fn after(take app: App, command: Command) -> App {
+  app.obey(command)
+  app
+}
+
+fn leads(app: App) -> List<Thing> {
+  app.notebook.things().filter(thing => not app.notebook.has_asked(thing))
+}
+
+// Asks a new question, and checks the answer and each key that may come next.
+fn ask_any_lead(edit app: App, edit rng: random.Rng) {
+  thing = rng.choice(leads(app)) else panic("there's nothing left to ask")
+  before = app
+  player.ask(edit app, thing)
+  expect_chosen(app, :thing(thing))
+  screen = page(app, 0).text()
+  expect not causes_on(screen).is_empty() or notebook.causes_of(thing).is_empty()
+  expect not screen.contains("Enter “")
+  expect app.timeline.whereabouts == before.timeline.whereabouts
+  expect Thing.all.filter(other => app.notebook.has_asked(other))
+    == Thing.all.filter(other => before.notebook.has_asked(other) or other == thing)
+
+  expect after(app, :act) == app
+  expect after(app, :notebook).page is some(:notebook(reading)) and reading.thing == thing
+  items = app.items_at(thing.site())
+  row = items.find(Item.thing(thing)) else panic("it has left the list")
+  expect_chosen(after(app, :step(:north)), items[(row - 1).floor_mod(items.size)])
+  expect_chosen(after(app, :step(:south)), items[(row + 1).floor_mod(items.size)])
+}
+
+test "whatever is asked about stays chosen, in any history and in any order" (
+  moves: List<(Object, Site)>,
+  seen: List<Site>,
+  seed: u64,
+) {
+  var app = App.new(), rng = random.new(seed)
+  for (object, site) in moves {
+    while not app.notebook.can_find(object) { ask_any_lead(edit app, edit rng) }
+    if not app.timeline.is_carried(object) { player.pick_up(edit app, object) }
+    player.leave(edit app, object, site)  // If that's refused, it stays in the satchel.
+  }
+
+  for site in seen { player.go_into(edit app, site) }
+  while not leads(app).is_empty() { ask_any_lead(edit app, edit rng) }
 }
 
 test "the officer can change era without going outside" {
