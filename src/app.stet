@@ -19,8 +19,9 @@ pub type Command =
   | yes
   | quit
 
-// The officer is inside a workshop, with one row of its list selected.
-pub data Visit { site: Site, row: Size = 0 }
+// The officer is inside a workshop, and has chosen an item of its list, unless that's empty. An
+// answer can add to the list anywhere, so an item's row may change while it's chosen.
+pub data Visit { site: Site, chosen: Item? }
 
 // One row of that list.
 pub type Item = thing(Thing) | object(Object)
@@ -63,11 +64,13 @@ pub fn App.items_at(self, site: Site) -> List<Item> {
     + objects.map(object => Item.object(object))
 }
 
-// Returns what's chosen in the workshop's list.
-fn App.chosen(self) -> Item? {
-  visit = try @visit
-  @items_at(visit.site).get(visit.row)
+// Returns the chosen item's row in the workshop's list.
+pub fn App.chosen_row(self, visit: Visit) -> Size? {
+  item = try visit.chosen
+  @items_at(visit.site).find(item) else panic("the chosen item is always listed")
 }
+
+fn App.chosen(self) -> Item? { @visit?.chosen }
 
 pub fn App.obey(edit self, command: Command) {
   // Asking about a thing leaves it chosen and in view, asks about nothing else and moves nothing.
@@ -112,11 +115,13 @@ fn App.obey_outdoors(edit self, command: Command) {
 }
 
 fn App.obey_indoors(edit self, command: Command, visit: Visit) {
-  items = @items_at(visit.site)
   match command {
-    :step(direction) => @visit = Visit { ..visit, row: next_row(visit.row, direction, items.size) }
+    :step(direction) => if @chosen_row(visit) is some(row) {
+      items = @items_at(visit.site)
+      @visit = Visit { ..visit, chosen: items[next_row(row, direction, items.size)] }
+    }
     :travel(era) => @enter(Site { ..visit.site, era })
-    :act => match items.get(visit.row) {
+    :act => match visit.chosen {
       some(:thing(thing)) => @notebook.ask_about(thing)
       some(:object(object)) => @pick_up(object, visit.site)
       none => {}
@@ -167,11 +172,7 @@ fn App.obey_in_notebook(edit self, command: Command, take reading: Reading) {
 
 // The notebook opens at what's selected in the workshop, or else at where the case began.
 fn App.thing_in_view(self) -> Thing {
-  if @visit is some(visit) and @items_at(visit.site).get(visit.row) is some(:thing(thing)) {
-    thing
-  } else {
-    :bicycles
-  }
+  if @chosen() is some(:thing(thing)) { thing } else { :bicycles }
 }
 
 fn App.leave(edit self, object: Object, site: Site) {
@@ -191,13 +192,17 @@ fn App.show_ripple(edit self, object: Object, site: Site, before: Timeline) {
   things = @timeline.differences(before)
   @notebook.note(things)
   @page = :ripple(Ripple { object, site, things })
-  @visit = Visit { site }
+  @choose_first(site)
 }
 
 fn App.enter(edit self, site: Site) {
   @era = site.era
-  @visit = Visit { site }
   @notebook.inspect(site, @timeline)
+  @choose_first(site)
+}
+
+fn App.choose_first(edit self, site: Site) {
+  @visit = Visit { site, chosen: @items_at(site).first() }
 }
 
 // Moves a list's selection up or down, and around at its ends.

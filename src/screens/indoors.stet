@@ -14,9 +14,11 @@ pub fn draw(edit frame: Frame, app: App, visit: Visit, beat: Int) {
   paint.centered(edit frame, 14, 8, "{site.place.title}, {site.era.year}", paint.strong)
   paint.centered(edit frame, 14, 9, keeper, paint.faint)
 
-  items = app.items_at(site)
-  paint.list(edit frame, 11, items.map(item => dossier.item_label(app, item)), visit.row)
-  paint.detail(edit frame, match items.get(visit.row) {
+  if app.chosen_row(visit) is some(row) {
+    paint.list(edit frame, 11, app.items_at(site).map(item => dossier.item_label(app, item)), row)
+  }
+
+  paint.detail(edit frame, match visit.chosen {
     some(:thing(thing)) => interview(app, thing)
     some(:object(object)) => dossier.describe_object(app, object)
       + paint.prompt(if object.is_contraband { "Confiscate it" } else { "Take it" })
