@@ -147,6 +147,10 @@ test "asking leaves an object where it is, at the end of the list" {
   expect below.contains("Take it") and below.contains("Weavers, 1750")
 }
 
+test "the key for the era that the officer is in leaves the answer in view" {
+  expect screen_after(ask_about_the_fortune + "4") == screen_after(ask_about_the_fortune)
+}
+
 test "the first question of the game is about the bicycles" {
   screen = screen_after("\r\r")
   expect marked_row(screen) == "▶ !  bicycles" and screen.contains("Father taught me the hubs")
