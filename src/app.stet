@@ -84,6 +84,13 @@ pub fn App.obey(edit self, command: Command) {
       }
   }
 
+  // What's chosen stays so until the officer steps through the list, goes away or moves an object.
+  claim if not (command is :step(_) and old @page is none)
+      and @visit?.site == (old @visit)?.site
+      and @timeline.whereabouts == old @timeline.whereabouts {
+    @chosen() == old @chosen()
+  }
+
   match (command, @page) {
     (:quit, some(:verdict)) | (:yes, some(:resignation)) => @has_quit = true
     // The key that opens a page also closes it.
