@@ -127,7 +127,7 @@ fn App.obey_indoors(edit self, command: Command, visit: Visit) {
       items = @items_at(visit.site)
       @visit = Visit { ..visit, chosen: items[next_row(row, direction, items.size)] }
     }
-    :travel(era) => @enter(Site { ..visit.site, era })
+    :travel(era) => if era != visit.site.era { @enter(Site { ..visit.site, era }) }
     :act => match visit.chosen {
       some(:thing(thing)) => @notebook.ask_about(thing)
       some(:object(object)) => @pick_up(object, visit.site)
