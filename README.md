@@ -29,10 +29,12 @@ It needs a UTF-8 terminal of at least 80x24.
 - History depends only on where the objects are, so putting one back restores exactly what it supported. An object in the satchel can always be put back where it was first found.
 - No object is ever in a time before the one where it was found, and contraband is only ever in its hiding place or the satchel.
 - A report is acceptable just when all the contraband is seized and every wish stands, and then nothing out of place is left.
+- Asking about a thing counts for that thing alone, and moves no object. It stays chosen until you step through the list, leave the workshop or its era, or move an object.
 
 ## What's only tested
 - The least disruption that the game names can be reached and can't be beaten. A test tries every arrangement of the goods that can matter.
 - Questions lead to all the contraband, and the job can be finished after any earlier play.
+- The marker and the answer on the screen are those of the chosen thing, and the arrows and the notebook carry on from it. A test asks questions in random orders and histories.
 - Counting disruption, walking, the keys and the screens, including that the keys move the object that you chose and file only an acceptable report. test/run.stet plays a whole patrol in the built program.
 
 ## The code
