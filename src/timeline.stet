@@ -21,6 +21,8 @@ pub type NotHere {}
 pub type Refusal = not_carried | before_its_time | not_where_it_was_seized
 
 pub fn Timeline.new() -> Timeline {
+  claim every object: Object { result.site_of(object) == object.home() }
+
   Timeline { whereabouts: as_found, history: chronicle.history(as_found) }
 }
 
@@ -32,6 +34,8 @@ pub fn Timeline.is_carried(self, object: Object) -> Bool { @site_of(object) is n
 
 // Returns the objects that aren't where the officer found them.
 pub fn Timeline.displaced(self) -> List<Object> {
+  claim every object: Object { result.has(object) == (@site_of(object) != object.home()) }
+
   Object.all.filter(object => @site_of(object) != object.home())
 }
 
@@ -63,6 +67,16 @@ pub fn Timeline.pick_up(edit self, object: Object, here: Site) {
   proof earlier_times_agree(here.era.year, self, old self)
 }
 
+// Contraband can only go back to its hiding place. Honest goods can be left in any workshop of
+// their own era or a later one.
+pub spec fn may_be_left(object: Object, site: Site) -> Bool {
+  if object.is_contraband {
+    site.place == object.place and site.era == object.era
+  } else {
+    Int(site.era) >= Int(object.era)
+  }
+}
+
 pub fn Timeline.refusal_to_leave(self, object: Object, here: Site) -> Refusal? {
   if not @is_carried(object) { return :not_carried }
   if object.is_contraband and here != object.home() { return :not_where_it_was_seized }
@@ -71,8 +85,8 @@ pub fn Timeline.refusal_to_leave(self, object: Object, here: Site) -> Refusal? {
 }
 
 pub fn Timeline.leave(edit self, object: Object, here: Site) {
+  claim succeeds == (old @site_of(object) is none and may_be_left(object, here))
   claim if old @is_carried(object) and here == object.home() { succeeds }
-  claim if succeeds { old @is_carried(object) }
   claim if fails {
     self == old self
   } else {

@@ -82,3 +82,26 @@ test "the officer can't smuggle" {
   expect timeline.leave(:torch, Site { place, era: :stuart }) fails :not_where_it_was_seized
   timeline.leave(:fiddle, Site { place, era: :georgian })
 }
+
+test "each object can be left at just the sites that the notes allow, and taken back from them" {
+  object = each(Object.all)
+  var carrying = Timeline.new(), allowed = List<Site>()
+  carrying.pick_up(object, object.home())
+  for era in Era.all {
+    for place in Place.all {
+      site = Site { place, era }
+      var timeline = copy carrying
+      timeline.leave(object, site) catch _ { continue }
+      allowed.push(site)
+      timeline.pick_up(object, site)
+      expect timeline == carrying
+    }
+  }
+
+  if object.is_contraband {
+    expect allowed == [object.home()]
+  } else {
+    centuries = (1750 - object.era.year) / 110 + 1
+    expect allowed.size == 9 * centuries and allowed.all(site => site.era.year >= object.era.year)
+  }
+}
