@@ -1,4 +1,4 @@
-import ./story { chronicle }
+import ./model
 import ./town { Site }
 
 fn with_contraband_seized() -> Timeline {
@@ -7,23 +7,13 @@ fn with_contraband_seized() -> Timeline {
   timeline
 }
 
-// Anywhere else, the object supports nothing, just as in the satchel.
-fn sites_that_matter(object: Object) -> List<Site> {
-  var sites = List<Site>()
-  for cause in chronicle.entries.flat_map(entry => entry.ways.flat_map(way => way.causes)) {
-    if cause is :object(wanted, site) and wanted == object { sites.push_unique(site) }
-  }
-
-  sites
-}
-
 // Returns a timeline for every arrangement of the honest goods, with all the contraband seized.
 fn every_arrangement() -> List<Timeline> {
   var timelines: List<Timeline> = [with_contraband_seized()]
   for object in Object.all.filter(candidate => not candidate.is_contraband) {
     for edit timeline in timelines { timeline.pick_up(object, object.home()) }
     carried = copy timelines
-    for site in sites_that_matter(object) {
+    for site in model.sites_that_matter(object) {
       for timeline in carried {
         var placed = copy timeline
         placed.leave(object, site)
@@ -39,6 +29,19 @@ test "the least disruption can be reached, and can't be beaten" {
   scores = every_arrangement().filter(is_acceptable).map(timeline => disrupted(timeline).size)
   expect scores.min() == least_disruption
   expect Rank.all.all(wanted => scores.any(score => rank(score) == wanted))
+}
+
+test "the model accepts the same reports, and finds the same least disruption" {
+  var scores = List<Int>()
+  for timeline in every_arrangement() {
+    expect is_acceptable(timeline) == model.is_job_done(timeline.whereabouts)
+    if not is_acceptable(timeline) { continue }
+    score = model.disruption(timeline.whereabouts)
+    expect disrupted(timeline).size == score
+    scores.push(score)
+  }
+
+  expect scores.min() == least_disruption
 }
 
 test "nothing out of place survives the contraband" {
@@ -65,6 +68,22 @@ test "disruption counts honest things that are lost or new, and nothing out of p
   timeline.pick_up(:sketchbook, Object.sketchbook.home())
   timeline.leave(:sketchbook, Site { place: :yard, era: :medieval })
   expect disrupted(timeline) == [Thing.treadwheel, :dances, :wedding]
+}
+
+test "disruption is what the model finds lost or new, with contraband seized or not" (
+  moves: List<(Object, u8)>,
+) {
+  var timeline = Timeline.new()
+  for (object, choice) in moves {
+    if timeline.site_of(object) is some(site) { timeline.pick_up(object, site) }
+    if model.sites_that_matter(object).get(choice % 4) is some(site) {
+      timeline.leave(object, site)
+    }
+
+    things = disrupted(timeline)
+    expect things.filter(thing => not timeline.stands(thing)) == model.lost(timeline.whereabouts)
+    expect things.filter(thing => timeline.stands(thing)) == model.gained(timeline.whereabouts)
+  }
 }
 
 expect [7, 8, 11, 12].map(rank) == [Rank.flawless, :light, :light, :heavy]

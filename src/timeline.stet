@@ -129,5 +129,7 @@ proof fn earlier_times_agree(year: Int, a: Timeline, b: Timeline) {
 
 // Returns the things that stand in just one of the two timelines, earliest first.
 pub fn Timeline.differences(self, other: Timeline) -> List<Thing> {
+  claim every thing: Thing { result.has(thing) == (@stands(thing) != other.stands(thing)) }
+
   Thing.all.filter(thing => @stands(thing) != other.stands(thing))
 }

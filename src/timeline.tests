@@ -1,4 +1,4 @@
-import ./history { Cause }
+import ./model
 import ./town { Era, Place }
 
 // One move by the officer. An object that's carried is left at a site, which `choice` picks from
@@ -12,10 +12,7 @@ fn Move.make(self, edit timeline: Timeline) -> Site {
   }
 
   var sites: List<Site> = [@other]
-  for cause in chronicle.entries.flat_map(entry => entry.ways.flat_map(way => way.causes)) {
-    if cause is :object(object, site) and object == @object { sites.push_unique(site) }
-  }
-
+  for site in model.sites_that_matter(@object) { sites.push_unique(site) }
   site = sites[Int(@choice) % sites.size]
   timeline.leave(@object, site) catch refusal {
     expect refusal is :before_its_time | :not_where_it_was_seized
@@ -30,17 +27,11 @@ fn after(moves: [Move]) -> Timeline {
   timeline
 }
 
-// A slow model of the spec's rule, which traces each thing backward.
-fn survives(thing: Thing, whereabouts: Whereabouts) -> Bool {
-  chronicle.entry(thing).ways.any(way => way.causes.all(cause => match cause {
-    Cause.thing(earlier) => survives(earlier, whereabouts)
-    Cause.object(object, site) => whereabouts[Int(object)] == site
-  }))
-}
-
 test "a thing survives if any complete set of its causes remains" (moves: List<Move>) {
   timeline = after(moves)
-  expect Thing.all.all(thing => timeline.stands(thing) == survives(thing, timeline.whereabouts))
+  expect Thing.all.all(
+    thing => timeline.stands(thing) == model.survives(thing, timeline.whereabouts)
+  )
 }
 
 test "a change affects only later times" (moves: List<Move>, last: Move) {
