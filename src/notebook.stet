@@ -1,5 +1,5 @@
 // What the officer has found out. Nothing is forgotten when history changes.
-import ./history { Cause }
+import ./history { Cause, at_home }
 import ./story { chronicle }
 import ./timeline { Timeline }
 import ./town { Object, Site, Thing, wishes }
@@ -9,6 +9,27 @@ pub type Notebook {
   asked: Set<Thing>,
   tried: Set<(Object, Site)> = Set(),  // where the officer has left things
 }
+  claim every method { forgets_nothing(old self, self) }
+  claim @known.has(:bicycles) and every wish in wishes { @known.has(wish) }
+  // Whatever an answer has named is in the notebook.
+  claim every thing in @asked {
+    every earlier: Thing {
+      if is_cause(:thing(earlier), thing) { @known.has(earlier) }
+    }
+  }
+
+// Whether it's in any of the thing's sets of causes.
+pub spec fn is_cause(cause: Cause, thing: Thing) -> Bool {
+  opaque
+
+  any way in chronicle.entries[Int(thing)].ways { way.causes.has(cause) }
+}
+
+pub spec fn forgets_nothing(before: Notebook, after: Notebook) -> Bool {
+  (every thing in before.known { after.known.has(thing) })
+    and (every thing in before.asked { after.asked.has(thing) })
+    and every attempt in before.tried { after.tried.has(attempt) }
+}
 
 // The briefing names the bicycles and the town's wishes.
 pub fn Notebook.new() -> Notebook {
@@ -16,32 +37,68 @@ pub fn Notebook.new() -> Notebook {
 }
 
 // Returns the things that the officer has seen or heard of, earliest first.
-pub fn Notebook.things(self) -> List<Thing> { Thing.all.filter(thing => @known.has(thing)) }
+pub fn Notebook.things(self) -> List<Thing> {
+  claim every thing: Thing { result.has(thing) == @knows(thing) }
+
+  Thing.all.filter(thing => @knows(thing))
+}
 
 pub fn Notebook.things_at(self, site: Site) -> List<Thing> {
+  claim every thing: Thing {
+    result.has(thing) == (@knows(thing) and thing.site() == site)
+  }
+
   @things().filter(thing => thing.site() == site)
 }
 
+pub fn Notebook.knows(self, thing: Thing) -> Bool { @known.has(thing) }
+
 pub fn Notebook.has_asked(self, thing: Thing) -> Bool { @asked.has(thing) }
 
-pub fn Notebook.note(edit self, things: [Thing]) { @known.extend(things) }
+pub fn Notebook.note(edit self, things: [Thing]) {
+  claim every thing: Thing {
+    @knows(thing) == (things.has(thing) or (old self).knows(thing))
+  }
+
+  @known.extend(things)
+}
 
 pub fn Notebook.inspect(edit self, site: Site, timeline: Timeline) {
-  @note(Thing.all.filter(thing => thing.site() == site and timeline.stands(thing)))
+  claim every thing: Thing {
+    @knows(thing) == (thing.site() == site and timeline.stands(thing) or (old self).knows(thing))
+  }
+
+  seen = Thing.all.filter(thing => thing.site() == site and timeline.stands(thing))
+  prove every thing: Thing {
+    seen.has(thing) == (thing.site() == site and timeline.stands(thing))
+  }
+
+  @note(seen)
 }
 
 // An answer gives every set of causes, including those that are incomplete.
 pub fn Notebook.ask_about(edit self, thing: Thing) {
-  @asked.add(thing)
-  for cause in causes_of(thing) {
-    if cause is :thing(earlier) { @known.add(earlier) }
+  claim every other: Thing {
+    @has_asked(other) == (other == thing or (old self).has_asked(other))
   }
+
+  claim every other: Thing {
+    @knows(other) == (is_cause(:thing(other), thing) or (old self).knows(other))
+  }
+
+  causes = causes_of(thing)
+  @note(Thing.all.filter(earlier => causes.has(:thing(earlier))))
+  @asked.add(thing)
 }
 
 pub fn Notebook.note_left(edit self, object: Object, site: Site) { @tried.add((object, site)) }
 
 // Contraband is kept out of sight until somebody's answer has named it.
 pub fn Notebook.can_find(self, object: Object) -> Bool {
+  claim result
+    == (not object.is_contraband
+      or any thing in @asked { is_cause(:object(object, object.home()), thing) })
+
   not object.is_contraband
     or @asked.any(thing => causes_of(thing).has(:object(object, object.home())))
 }
@@ -53,5 +110,33 @@ pub fn Notebook.can_name(self, object: Object, site: Site) -> Bool {
 
 // Returns the causes in all of a thing's sets, in order.
 pub fn causes_of(thing: Thing) -> List<Cause> {
+  claim never panics
+  claim every cause: Cause { result.has(cause) == is_cause(cause, thing) }
+
   chronicle.entry(thing).ways.flat_map(way => way.causes)
+}
+
+// An officer who has asked about everything in the notebook has traced all the contraband.
+pub proof fn asking_around_finds_everything(notebook: Notebook) {
+  require every thing: Thing {
+    if notebook.knows(thing) { notebook.has_asked(thing) }
+  }
+
+  claim every object: Object { notebook.can_find(object) }
+
+  // A trail from the briefing to each smuggled object.
+  prove is_cause(:thing(:racing_wheels), :bicycles)
+  prove is_cause(:thing(:ball_grinding), :racing_wheels)
+  prove is_cause(at_home(:spinner), :ball_grinding)
+
+  prove is_cause(:thing(:lessons), :school)
+  prove is_cause(at_home(:torch), :lessons)
+
+  prove is_cause(:thing(:dances), :wedding)
+  prove is_cause(at_home(:skate), :dances)
+
+  prove is_cause(:thing(:fuller_fortune), :hospital)
+  prove is_cause(:thing(:balloon), :fuller_fortune)
+  prove is_cause(:thing(:envelopes), :balloon)
+  prove is_cause(at_home(:picture_book), :envelopes)
 }

@@ -124,6 +124,12 @@ pub fn Thing.is_out_of_place(self) -> Bool { @due is not none }
 
 // Where the officer can ask about it, which is at the first visit after it began.
 pub fn Thing.site(self) -> Site {
+  claim never panics
+  claim result.place == @place and result.era.year >= @year
+  claim every era: Era {
+    if era.year >= @year { era.year >= result.era.year }
+  }
+
   era = Era.all.first_where(visit => visit.year >= @year) else panic("it's after the last visit")
   Site { place: @place, era }
 }
