@@ -1,5 +1,5 @@
 // The state of a game, and what each of the player's commands does to it.
-import ./notebook { Notebook }
+import ./notebook { Notebook, is_in_sight }
 import ./report
 import ./street { Direction, Spot }
 import ./timeline { Timeline }
@@ -51,28 +51,104 @@ pub type App {
   pub readonly page: Page? = :orders,
   pub readonly has_quit: Bool = false,
 }
+  claim @spot.is_walkable()
+  // A visit is to the workshop that the officer is standing at, in the era that's shown.
+  claim if @visit is some(visit) { @spot.place() == visit.site.place and @era == visit.site.era }
+  // What's chosen is in the workshop's list, and something is chosen unless that's empty.
+  claim if @visit is some(visit) { has_fair_choice(visit, @timeline, @notebook) }
+  claim if @page is some(page) { can_be_open(page, @timeline, @notebook) }
+  // Contraband can't be seized until it has been traced.
+  claim every object: Object {
+    if @timeline.is_carried(object) { is_in_sight(object, @notebook) }
+  }
+
+spec fn is_listed(item: Item, site: Site, timeline: Timeline, notebook: Notebook) -> Bool {
+  match item {
+    :thing(thing) => notebook.knows(thing) and thing.site() == site
+    :object(object) => timeline.site_of(object) == site and is_in_sight(object, notebook)
+  }
+}
+
+spec fn has_fair_choice(visit: Visit, timeline: Timeline, notebook: Notebook) -> Bool {
+  match visit.chosen {
+    some(item) => is_listed(item, visit.site, timeline, notebook)
+    none => every item: Item { not is_listed(item, visit.site, timeline, notebook) }
+  }
+}
+
+spec fn can_be_open(page: Page, timeline: Timeline, notebook: Notebook) -> Bool {
+  match page {
+    :notebook(reading) => notebook.knows(reading.thing)
+      and every effect in reading.trail { notebook.knows(effect) }
+    :satchel(row) => row == 0 or row < timeline.displaced().size
+    :verdict => report.is_acceptable(timeline)
+    :ripple(_) | :orders | :report | :resignation => true
+  }
+}
 
 pub fn App.new() -> App { App {} }
 
 pub fn App.site(self) -> Site? { Site { place: try @spot.place(), era: @era } }
 
+pub fn App.items_at(self, site: Site) -> List<Item> { items(site, @timeline, @notebook) }
+
 // Returns what the officer can see at a site, or knows of there.
-pub fn App.items_at(self, site: Site) -> List<Item> {
-  objects =
-    Object.all.filter(object => @timeline.site_of(object) == site and @notebook.can_find(object))
-  @notebook.things_at(site).map(thing => Item.thing(thing))
-    + objects.map(object => Item.object(object))
+fn items(site: Site, timeline: Timeline, notebook: Notebook) -> List<Item> {
+  claim never panics
+  claim every item: Item {
+    result.has(item) == is_listed(item, site, timeline, notebook)
+  }
+
+  things = notebook.things_at(site).map(thing => Item.thing(thing))
+  here = Object.all.filter(object => timeline.site_of(object) == site and notebook.can_find(object))
+  objects = here.map(object => Item.object(object))
+  prove every object: Object {
+    here.has(object) == is_listed(:object(object), site, timeline, notebook)
+  }
+
+  prove every object: Object { objects.has(:object(object)) == here.has(object) }
+  prove every item: Item {
+    things.has(item) == (item is :thing(_) and is_listed(item, site, timeline, notebook))
+  }
+
+  things + objects
+}
+
+// A visit begins at the top of the list.
+fn Visit.new(site: Site, timeline: Timeline, notebook: Notebook) -> Visit {
+  claim result.site == site and has_fair_choice(result, timeline, notebook)
+
+  Visit { site, chosen: items(site, timeline, notebook).first() }
 }
 
 // Returns the chosen item's row in the workshop's list.
 pub fn App.chosen_row(self, visit: Visit) -> Size? {
+  proved require @visit == visit
+  claim never panics
+  claim match result {
+    some(row) => @items_at(visit.site).get(row) == visit.chosen
+    none => visit.chosen is none
+  }
+
   item = try visit.chosen
   @items_at(visit.site).find(item) else panic("the chosen item is always listed")
+}
+
+// Returns the row of the thing that the notebook is open at.
+pub fn App.reading_row(self, reading: Reading) -> Size {
+  proved require @page is some(:notebook(open)) and open.thing == reading.thing
+  claim never panics
+  claim @notebook.things().get(result) == reading.thing
+
+  @notebook.things().find(reading.thing) else panic("the notebook only opens at what it knows")
 }
 
 fn App.chosen(self) -> Item? { @visit?.chosen }
 
 pub fn App.obey(edit self, command: Command) {
+  claim never panics
+  claim terminates
+
   // Asking about a thing leaves it chosen and in view, asks about nothing else and moves nothing.
   claim if command is :act and old @page is none and old @chosen() is some(:thing(thing)) {
     @chosen() == Item.thing(thing)
@@ -112,6 +188,8 @@ pub fn App.obey(edit self, command: Command) {
 }
 
 fn App.obey_outdoors(edit self, command: Command) {
+  proved require @visit is none
+
   match command {
     :step(direction) => @spot = @spot.step(direction)
     :stride(direction) => @spot = @spot.stride(direction)
@@ -122,10 +200,12 @@ fn App.obey_outdoors(edit self, command: Command) {
 }
 
 fn App.obey_indoors(edit self, command: Command, visit: Visit) {
+  proved require @visit == visit
+
   match command {
     :step(direction) => if @chosen_row(visit) is some(row) {
-      items = @items_at(visit.site)
-      @visit = Visit { ..visit, chosen: items[next_row(row, direction, items.size)] }
+      listed = @items_at(visit.site)
+      @visit = Visit { ..visit, chosen: listed[next_row(row, direction, listed.size)] }
     }
     :travel(era) => if era != visit.site.era { @enter(Site { ..visit.site, era }) }
     :act => match visit.chosen {
@@ -139,6 +219,8 @@ fn App.obey_indoors(edit self, command: Command, visit: Visit) {
 }
 
 fn App.obey_on_page(edit self, command: Command, page: Page) {
+  proved require @page == page
+
   match page {
     :ripple(_) | :orders | :verdict => if command is :act { @page = none }
     :report => if command is :act and report.is_acceptable(@timeline) { @page = :verdict }
@@ -160,12 +242,13 @@ fn App.obey_in_satchel(edit self, command: Command, row: Size) {
 }
 
 fn App.obey_in_notebook(edit self, command: Command, take reading: Reading) {
+  proved require @page == Page.notebook(reading)
+
   match command {
     :step(:west) => if reading.trail.pop() is some(effect) { reading.thing = effect }
     :step(direction) => {
       things = @notebook.things()
-      row = things.find(reading.thing) else panic("the notebook only opens at what it knows")
-      reading.thing = things[next_row(row, direction, things.size)]
+      reading.thing = things[next_row(@reading_row(reading), direction, things.size)]
     }
     :follow(index) => if @notebook.has_asked(reading.thing)
         and notebook.causes_of(reading.thing).get(index) is some(:thing(cause)) {
@@ -183,33 +266,42 @@ fn App.thing_in_view(self) -> Thing {
 }
 
 fn App.leave(edit self, object: Object, site: Site) {
-  before = @timeline
-  @timeline.leave(object, site) catch _ { return }  // The satchel's page already shows the reason.
+  proved require @site() == site
+
+  var changed = copy @timeline
+  changed.leave(object, site) catch _ { return }  // The satchel's page already shows the reason.
   @notebook.note_left(object, site)
-  @show_ripple(object, site, before)
+  @change_history(changed, object, site)
 }
 
 fn App.pick_up(edit self, object: Object, site: Site) {
-  before = @timeline
-  @timeline.pick_up(object, site) catch _ { panic("only objects that are here are listed") }
-  @show_ripple(object, site, before)
+  proved require @site() == site and is_listed(:object(object), site, @timeline, @notebook)
+
+  var changed = copy @timeline
+  changed.pick_up(object, site) catch _ { panic("only objects that are here are listed") }
+  @change_history(changed, object, site)
 }
 
-fn App.show_ripple(edit self, object: Object, site: Site, before: Timeline) {
-  things = @timeline.differences(before)
+// Takes up the timeline in which an object has been moved at a site, and shows what that changed.
+fn App.change_history(edit self, take changed: Timeline, object: Object, site: Site) {
+  proved require @site() == site
+  proved require every other: Object {
+    if changed.is_carried(other) { is_in_sight(other, @notebook) }
+  }
+
+  things = changed.differences(@timeline)
+  @timeline = changed
   @notebook.note(things)
   @page = :ripple(Ripple { object, site, things })
-  @choose_first(site)
+  @visit = Visit.new(site, @timeline, @notebook)
 }
 
 fn App.enter(edit self, site: Site) {
+  proved require @spot.place() == site.place
+
   @era = site.era
   @notebook.inspect(site, @timeline)
-  @choose_first(site)
-}
-
-fn App.choose_first(edit self, site: Site) {
-  @visit = Visit { site, chosen: @items_at(site).first() }
+  @visit = Visit.new(site, @timeline, @notebook)
 }
 
 // Moves a list's selection up or down, and around at its ends.

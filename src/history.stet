@@ -60,6 +60,12 @@ pub fn Cause.remains(self, history: [Bool], whereabouts: Whereabouts) -> Bool {
 }
 
 pub fn Way.is_complete(self, history: [Bool], whereabouts: Whereabouts) -> Bool {
+  proved require every cause in @causes {
+    if cause is :thing(thing) { Int(thing) < history.size }
+  }
+
+  claim never panics
+
   @causes.all(cause => cause.remains(history, whereabouts))
 }
 
@@ -85,6 +91,7 @@ pub spec fn is_history(history: [Bool], chronicle: Chronicle, whereabouts: Where
 
 // Causes come before their effects, so one pass through the years settles everything.
 pub fn Chronicle.history(self, whereabouts: Whereabouts) -> History {
+  claim never panics
   claim is_history(result, self, whereabouts)
 
   var history = History()

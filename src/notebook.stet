@@ -25,6 +25,10 @@ pub spec fn is_cause(cause: Cause, thing: Thing) -> Bool {
   any way in chronicle.entries[Int(thing)].ways { way.causes.has(cause) }
 }
 
+pub spec fn is_in_sight(object: Object, notebook: Notebook) -> Bool {
+  not object.is_contraband or any thing in notebook.asked { is_cause(at_home(object), thing) }
+}
+
 pub spec fn forgets_nothing(before: Notebook, after: Notebook) -> Bool {
   (every thing in before.known { after.known.has(thing) })
     and (every thing in before.asked { after.asked.has(thing) })
@@ -95,9 +99,8 @@ pub fn Notebook.note_left(edit self, object: Object, site: Site) { @tried.add((o
 
 // Contraband is kept out of sight until somebody's answer has named it.
 pub fn Notebook.can_find(self, object: Object) -> Bool {
-  claim result
-    == (not object.is_contraband
-      or any thing in @asked { is_cause(:object(object, object.home()), thing) })
+  claim never panics
+  claim result == is_in_sight(object, self)
 
   not object.is_contraband
     or @asked.any(thing => causes_of(thing).has(:object(object, object.home())))

@@ -58,6 +58,10 @@ pub fn Spot.is_walkable(self) -> Bool { @is_in_lane() or @place() is not none }
 
 // Takes one pace, if there's room. Someone who turns a pace short of a lane, or past it, gets in.
 pub fn Spot.step(self, direction: Direction) -> Spot {
+  proved require @is_walkable()
+  claim never panics
+  claim result.is_walkable()
+
   var next = Spot { x: @x + direction.dx, y: @y + direction.dy }
   if direction.dy != 0 and lanes.first_where(lane => (lane - @x).abs() <= 1) is some(lane) {
     next.x = lane
@@ -68,8 +72,14 @@ pub fn Spot.step(self, direction: Direction) -> Spot {
 
 // Keeps going until the next door, corner or dead end.
 pub fn Spot.stride(self, direction: Direction) -> Spot {
+  proved require @is_walkable()
+  claim never panics
+  claim result.is_walkable()
+
   var spot = self
   loop {
+    decreases length - direction.dx * spot.x - direction.dy * spot.y
+
     next = spot.step(direction)
     is_corner = next.is_in_lane() and next.y is 0 | 3
     if next == spot or is_corner or Place.all.any(place => door(place) == next) { return next }

@@ -1,19 +1,19 @@
 // The screen for the notebook: all that the officer knows of, with causes that can be followed.
 import extra/tui { Frame }
-import /src/app { App, Reading }
+import /src/app { App, Page, Reading }
 import /src/story/people
 import /src/town { Thing }
 import ./dossier
 import ./paint { Paragraph, run }
 
 pub fn draw(edit frame: Frame, app: App, reading: Reading) {
-  things = app.notebook.things()
-  thing = reading.thing
-  row = things.find(thing) else panic("the notebook only opens at what it knows")
-  frame.put(2, 2, "Your notebook", paint.strong)
-  paint.list(edit frame, 4, things.map(known => dossier.list_label(app, known)), row)
+  proved require app.page == Page.notebook(reading)
 
-  paint.detail(edit frame, account(app, thing))
+  labels = app.notebook.things().map(known => dossier.list_label(app, known))
+  frame.put(2, 2, "Your notebook", paint.strong)
+  paint.list(edit frame, 4, labels, app.reading_row(reading))
+
+  paint.detail(edit frame, account(app, reading.thing))
   paint.key_help(edit frame, [
     ("↑↓", "choose"),
     ("a-f", "follow a cause"),

@@ -8,6 +8,8 @@ import ./paint { Paragraph, run }
 import ./scene { Scene }
 
 pub fn draw(edit frame: Frame, app: App, visit: Visit, beat: Int) {
+  proved require app.visit == visit
+
   site = visit.site
   keeper = people.keeper(site)
   Scene { timeline: app.timeline, era: site.era, beat }.draw_place(edit frame, site.place, 7, 1)
