@@ -1,8 +1,8 @@
 // The state of a game, and what each of the player's commands does to it.
-import ./notebook { Notebook, is_in_sight }
+import ./notebook { Notebook, forgets_nothing, is_in_sight }
 import ./report
 import ./street { Direction, Spot }
-import ./timeline { Timeline }
+import ./timeline { Timeline, is_same_through, may_be_left }
 import ./town { Era, Object, Site, Thing }
 
 pub type Command =
@@ -145,9 +145,74 @@ pub fn App.reading_row(self, reading: Reading) -> Size {
 
 fn App.chosen(self) -> Item? { @visit?.chosen }
 
+// Enter, in a workshop where this object is chosen.
+spec fn takes(app: App, command: Command, object: Object) -> Bool {
+  command is :act and app.page is none and app.visit?.chosen == Item.object(object)
+}
+
+// Enter, on this object's row of the satchel, in a workshop where it may be left.
+spec fn leaves(app: App, command: Command, object: Object) -> Bool {
+  command is :act
+    and app.page is some(:satchel(row))
+    and app.timeline.displaced().get(row) == object
+    and app.timeline.site_of(object) is none
+    and app.visit is some(visit)
+    and may_be_left(object, visit.site)
+}
+
 pub fn App.obey(edit self, command: Command) {
   claim never panics
   claim terminates
+
+  // Only taking or leaving moves an object, and only between the satchel and where the officer is.
+  claim every object: Object {
+    (was, now) = ((old @timeline).site_of(object), @timeline.site_of(object))
+    if takes(old self, command, object) {
+      was is some(site) and site == old @site() and now is none
+    } else if leaves(old self, command, object) {
+      now is some(site) and site == old @site()
+    } else {
+      now == was
+    }
+  }
+
+  claim if @timeline.whereabouts == old @timeline.whereabouts { @timeline == old @timeline }
+
+  // Nothing changes in the year that the officer is standing in, or before it.
+  claim is_same_through(old @era.year, @timeline.history, old @timeline.history)
+
+  // A move opens the page of changes, which has all that came or went and nothing else.
+  claim every object: Object {
+    if @timeline.site_of(object) != (old @timeline).site_of(object) {
+      @page is some(:ripple(ripple))
+        and ripple.object == object
+        and ripple.site == old @site()
+        and every thing: Thing {
+          ripple.things.has(thing) == (@timeline.stands(thing) != (old @timeline).stands(thing))
+        }
+    }
+  }
+
+  // Filing an acceptable report gets a verdict, and nothing else does.
+  claim if old @page is not some(:verdict) {
+    (@page is some(:verdict))
+      == (command is :act and old @page is some(:report) and report.is_acceptable(old @timeline))
+  }
+
+  // No single key ends a patrol that has yet to get its verdict.
+  claim @has_quit
+    == (old @has_quit
+      or command is :quit and old @page is some(:verdict)
+      or command is :yes and old @page is some(:resignation))
+
+  claim forgets_nothing(old @notebook, @notebook)
+
+  // Nothing counts as asked about until it's chosen and Enter is pressed.
+  claim every thing: Thing {
+    if @notebook.has_asked(thing) and not (old @notebook).has_asked(thing) {
+      command is :act and old @page is none and old @chosen() == Item.thing(thing)
+    }
+  }
 
   // Asking about a thing leaves it chosen and in view, asks about nothing else and moves nothing.
   claim if command is :act and old @page is none and old @chosen() is some(:thing(thing)) {

@@ -45,7 +45,7 @@ spec fn moved_only(object: Object, to: Site?, before: Whereabouts, after: Wherea
   }
 }
 
-spec fn is_same_through(year: Int, a: [Bool], b: [Bool]) -> Bool {
+pub spec fn is_same_through(year: Int, a: [Bool], b: [Bool]) -> Bool {
   every thing: Thing {
     if thing.year <= year { a.get(Int(thing)) == b.get(Int(thing)) }
   }
