@@ -1,4 +1,5 @@
-import ./player
+import ./model
+import ./player { Deed }
 import ./town { Place }
 
 fn lend(edit app: App, object: Object, place: Place) {
@@ -30,6 +31,48 @@ test "whatever was done first, the job can be finished with the least disruption
   app.obey(:report)
   app.obey(:act)
   expect app.page == :verdict and report.disrupted(app.timeline).size == report.least_disruption
+}
+
+test "wherever objects have been moved, the job can be finished with the least disruption" (
+  deeds: List<Deed>,
+) {
+  var app = App.new()
+  for deed in deeds { player.carry_out(edit app, deed) }
+  solve(edit app)
+  for command in [Command.report, :act] { app.obey(command) }
+  expect app.page == :verdict and model.is_job_done(app.timeline.whereabouts)
+  expect model.disruption(app.timeline.whereabouts) == report.least_disruption
+}
+
+test "a patrol moves the objects that the player means to, and history follows the model" (
+  deeds: List<Deed>,
+) {
+  var app = App.new(), expected = model.as_found()
+  for deed in deeds {
+    player.carry_out(edit app, deed)
+    match deed {
+      :fetch(object) => expected[Int(object)] = none
+      :place(object, choice) => {
+        sites = model.sites_that_matter(object)
+        expected[Int(object)] = sites[Int(choice) % sites.size]
+      }
+      :dump(object, site) => {
+        is_allowed = if object.is_contraband {
+          site == object.home()
+        } else {
+          site.era.year >= object.era.year
+        }
+
+        expected[Int(object)] = if is_allowed { site } else { none }
+      }
+      // What Enter does depends on the screen, and is proved of `obey`.
+      :press(:act) => expected = copy app.timeline.whereabouts
+      :press(_) | :visit(_) | :ask_a_lead(_) => {}
+    }
+
+    expect app.timeline.whereabouts == expected
+    expect Thing.all.all(thing => app.timeline.stands(thing) == model.survives(thing, expected))
+  }
 }
 
 test "contraband can still be traced after its invention has vanished" {

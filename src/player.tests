@@ -1,5 +1,6 @@
 // A player for tests, who does everything by the game's own commands.
-import ./app { App, Item }
+import ./app { App, Command, Item }
+import ./model
 import ./street { Direction }
 import ./town { Object, Site, Thing }
 
@@ -52,8 +53,47 @@ pub fn leave(edit app: App, object: Object, site: Site) {
 
 // Asks about everything in the notebook, until no answer brings up anything new.
 pub fn follow_every_lead(edit app: App) {
-  while app.notebook.things().first_where(thing => not app.notebook.has_asked(thing))
-      is some(lead) {
-    ask(edit app, lead)
+  while leads(app).first() is some(lead) { ask(edit app, lead) }
+}
+
+// Something for the player to do. Commands drawn by themselves seldom get as far as an object.
+pub type Deed =
+  | press(Command)
+  | visit(Site)
+  | ask_a_lead(choice: u8)
+  | fetch(Object)
+  | place(Object, choice: u8)  // at one of the sites where it matters
+  | dump(Object, Site)         // If that's refused, it stays in the satchel.
+
+pub fn carry_out(edit app: App, deed: Deed) {
+  match deed {
+    :press(command) => app.obey(command)
+    :visit(site) => go_into(edit app, site)
+    :ask_a_lead(choice) => {
+      open = leads(app)
+      if not open.is_empty() { ask(edit app, open[Int(choice) % open.size]) }
+    }
+    :fetch(object) => fetch(edit app, object)
+    :place(object, choice) => {
+      sites = model.sites_that_matter(object)
+      carry_out(edit app, :dump(object, sites[Int(choice) % sites.size]))
+    }
+    :dump(object, site) => {
+      fetch(edit app, object)
+      leave(edit app, object, site)
+    }
   }
+}
+
+// Gets an object into the satchel, asking around first if it has yet to be traced.
+pub fn fetch(edit app: App, object: Object) {
+  while not app.notebook.can_find(object) {
+    ask(edit app, leads(app).last() else panic("the trail has gone cold"))
+  }
+
+  if not app.timeline.is_carried(object) { pick_up(edit app, object) }
+}
+
+pub fn leads(app: App) -> List<Thing> {
+  app.notebook.things().filter(thing => not app.notebook.has_asked(thing))
 }

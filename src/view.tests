@@ -173,13 +173,9 @@ fn after(take app: App, command: Command) -> App {
   app
 }
 
-fn leads(app: App) -> List<Thing> {
-  app.notebook.things().filter(thing => not app.notebook.has_asked(thing))
-}
-
 // Asks a new question, and checks the answer and each key that may come next.
 fn ask_any_lead(edit app: App, edit rng: random.Rng) {
-  thing = rng.choice(leads(app)) else panic("there's nothing left to ask")
+  thing = rng.choice(player.leads(app)) else panic("there's nothing left to ask")
   before = app
   player.ask(edit app, thing)
   expect_chosen(app, :thing(thing))
@@ -211,7 +207,7 @@ test "whatever is asked about stays chosen, in any history and in any order" (
   }
 
   for site in seen { player.go_into(edit app, site) }
-  while not leads(app).is_empty() { ask_any_lead(edit app, edit rng) }
+  while not player.leads(app).is_empty() { ask_any_lead(edit app, edit rng) }
 }
 
 test "the officer can change era without going outside" {
