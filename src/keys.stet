@@ -31,3 +31,13 @@ pub table command(key: Key, mods: Mods) -> Command? {
   :char('q')            | :plain           => :quit
   else                                     => none
 }
+
+// Only Enter and Space act, so no other key can move an object or file the report.
+claim every key: Key, mods: Mods {
+  (command(key, mods) is some(:act)) == (key is :enter | :char(' ') and mods is :plain)
+}
+
+// Ctrl-C, Ctrl-Z and the like are left to the terminal.
+claim every key: Key, mods: Mods {
+  if mods.has_ctrl { command(key, mods) is none }
+}
