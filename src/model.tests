@@ -56,3 +56,20 @@ pub fn sites_that_matter(object: Object) -> List<Site> {
 
   sites
 }
+
+// Returns each arrangement that finishes the job, with goods where they matter or in the satchel.
+pub fn finished_jobs() -> List<Whereabouts> {
+  var arrangements: List<Whereabouts> = [[none; Object.all.size]]
+  for object in Object.all.filter(candidate => not candidate.is_contraband) {
+    carried = copy arrangements
+    for site in sites_that_matter(object) {
+      for whereabouts in carried {
+        var placed = copy whereabouts
+        placed[Int(object)] = site
+        arrangements.push(placed)
+      }
+    }
+  }
+
+  arrangements.filter(is_job_done)
+}

@@ -3,6 +3,7 @@ import random
 import ./app { Command, Item }
 import ./notebook
 import ./player
+import ./reader { detail_on, list_on }
 import ./town { Object, Site, Thing }
 
 // Dismisses the orders before it types the keys.
@@ -53,26 +54,6 @@ test "an answer hints at a substitute without naming it" {
   expect screen.contains("✓ a fidget spinner · Mill 1420")
   expect screen.contains("✗ a substitute · Mill 1420") and not screen.contains("handbell")
 }
-
-// Returns the part of each line that's in these columns, and leaves out those that are blank.
-fn columns_of(lines: [Str], left: Size, right: Size) -> List<Text> {
-  lines
-    .map(line => {
-      var part = ""
-      for column, char in line.char_list() {
-        if left <= column < right { part.push_char(char) }
-      }
-
-      copy part.trim_end()
-    })
-    .filter(part => not part.is_empty())
-}
-
-// The rows of a workshop's list, with their marks.
-fn list_on(screen: Str) -> List<Text> { columns_of(screen.lines()[11..23], 0, 29) }
-
-// The lines on the right side, beginning with the heading.
-fn detail_on(screen: Str) -> List<Text> { columns_of(screen.lines()[2..23], 32, 80) }
 
 fn marked_row(screen: Str) -> Text? { list_on(screen).first_where(row => row.starts_with("▶")) }
 

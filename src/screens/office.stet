@@ -9,6 +9,7 @@ import ./paint { Paragraph, run }
 
 const margin = 4
 const text_columns = paint.columns - 2 * margin
+const disruption_top = 9
 
 pub fn draw_orders(edit frame: Frame) {
   paint.centered(
@@ -69,14 +70,14 @@ pub fn draw_report(edit frame: Frame, app: App) {
   for row, wish in wishes { frame.put_row(53, 2 + row, dossier.label(app, wish)) }
 
   disrupted = report.disrupted(app.timeline)
-  frame.put_row(1, 8, [
+  frame.put_row(1, disruption_top - 1, [
     run("Disruption {disrupted.size}", paint.strong),
     run(
       "  Honest things lost ✗ or new ✓. The job can be done with {report.least_disruption}.",
       paint.faint,
     ),
   ])
-  changes.draw_by_era(edit frame, app, 9, disrupted)
+  changes.draw_by_era(edit frame, app, disruption_top, disrupted)
   if report.is_acceptable(app.timeline) {
     paint.key_help(edit frame, [("Enter", "file the report"), ("Esc", "close")])
   } else {

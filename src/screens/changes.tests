@@ -1,0 +1,52 @@
+import /src/model
+import /src/player { Deed }
+import /src/reader { expect_by_era, screen_of }
+import /src/town { Object, Site }
+
+// Expects the page to list just what the model says came or went between the two.
+fn expect_changes(before: App, after: App, heading: Str) {
+  (was, now) = (before.timeline.whereabouts, after.timeline.whereabouts)
+  changed = Thing.all.filter(thing => model.survives(thing, was) != model.survives(thing, now))
+  screen = screen_of(after)
+  lines = screen.lines()
+  expect lines[2] == " {heading}"
+  expect screen.contains("Nothing changes.") == changed.is_empty()
+  if not changed.is_empty() { expect_by_era(lines[4..23], changed, now) }
+}
+
+test "taking and leaving an object shows all that came or went, in any history" (
+  deeds: List<Deed>,
+  choice: u8,
+) {
+  var app = App.new()
+  for deed in deeds { player.carry_out(edit app, deed) }
+  for object in Object.all {
+    if app.timeline.site_of(object) is some(site) and app.notebook.can_find(object) {
+      var after = copy app
+      player.pick_up(edit after, object)
+      verb = if object.is_contraband { "confiscate" } else { "take" }
+      expect_changes(app, after, "You {verb} {object.title} at {site}.")
+    }
+
+    var carrying = copy app
+    player.fetch(edit carrying, object)
+    sites = model.sites_that_matter(object)
+    site = sites[Int(choice) % sites.size]
+    var after = copy carrying
+    player.leave(edit after, object, site)
+    verb = if site == object.home() { "put back" } else { "leave" }
+    expect_changes(carrying, after, "You {verb} {object.title} at {site}.")
+  }
+}
+
+test "the page would fit if everything after 1420 changed at once" {
+  things = Thing.all.filter(thing => thing.year > 1420)
+  var frame = Frame.new((paint.columns, paint.rows))
+  draw_ripple(edit frame, App.new(), Ripple {
+    object: :spinner,
+    site: Object.spinner.home(),
+    things,
+  })
+
+  expect_by_era(frame.text().lines()[4..23], things, model.as_found())
+}
