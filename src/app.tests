@@ -36,8 +36,7 @@ test "whatever was done first, the job can be finished with the least disruption
 test "wherever objects have been moved, the job can be finished with the least disruption" (
   deeds: List<Deed>,
 ) {
-  var app = App.new()
-  for deed in deeds { player.carry_out(edit app, deed) }
+  var app = player.after(deeds)
   solve(edit app)
   for command in [Command.report, :act] { app.obey(command) }
   expect app.page == :verdict and model.is_job_done(app.timeline.whereabouts)

@@ -97,3 +97,16 @@ pub fn fetch(edit app: App, object: Object) {
 pub fn leads(app: App) -> List<Thing> {
   app.notebook.things().filter(thing => not app.notebook.has_asked(thing))
 }
+
+pub fn after(deeds: [Deed]) -> App {
+  var app = App.new()
+  for deed in deeds { carry_out(edit app, deed) }
+  app
+}
+
+// Leaves all the honest goods in one workshop, or as many as may be left there.
+pub fn pile_goods(edit app: App, site: Site) {
+  for object in Object.all {
+    if not object.is_contraband { carry_out(edit app, :dump(object, site)) }
+  }
+}

@@ -1,9 +1,10 @@
 // Reads the screen for tests, as a player would.
 import extra/term_ui as ui
 import ./app { App }
-import ./history { Whereabouts }
+import ./history { Cause, Whereabouts }
 import ./model
-import ./town { Era, Thing, wishes }
+import ./story { chronicle }
+import ./town { Object, Site, Thing, wishes }
 import ./view
 
 // Returns what the smallest terminal shows.
@@ -63,4 +64,75 @@ pub fn expect_by_era(lines: [Str], things: [Thing], whereabouts: Whereabouts) {
   }
 
   expect shown == things.size
+}
+
+// A thing's row in a list, which also says whether it has been asked about.
+pub fn thing_row(app: App, thing: Thing) -> Text {
+  marked(thing, app.timeline.whereabouts) + if app.notebook.has_asked(thing) { "" } else { " ?" }
+}
+
+// The rows that NOTES.md gives a workshop: its things by year, and then its objects.
+pub fn rows_at(app: App, site: Site) -> List<Text> {
+  things = Thing.all.filter(thing => app.notebook.knows(thing) and thing.site() == site)
+  objects = Object.all.filter(
+    object => app.timeline.site_of(object) == site and app.notebook.can_find(object)
+  )
+  things.map(thing => thing_row(app, thing)) + objects.map(object => "◆  {object.title}")
+}
+
+// Expects a list that begins on this line to show as many of the rows as there's room for, with the
+// marker on the chosen one, and an arrow at each end that has more.
+pub fn expect_list(screen: Str, top: Size, rows: [Text], chosen: Size) {
+  lines = screen.lines()[top..23]
+  marker = lines.find_where(line => line.starts_with("▶")) else panic("there's no marker")
+  expect lines.count(line => line.starts_with("▶")) == 1
+  first = chosen - marker
+  end = first + min(rows.size, lines.size)
+  expect columns_of(lines, 2, 29) == rows[first..end]
+  expect columns_of(lines, 29, 30).join("")
+    == "{if first > 0 { "↑" } else { "" }}{if end < rows.size { "↓" } else { "" }}"
+}
+
+// Expects the right side to describe the thing as it is in the model's history, and to give all of
+// the answer about it, or none if it hasn't been asked about.
+pub fn expect_account(screen: Str, app: App, thing: Thing) {
+  whereabouts = app.timeline.whereabouts
+  entry = chronicle.entries[Int(thing)]
+  lines = detail_on(screen)
+  expect lines[0].equals_no_case_ascii(thing.title)
+  if model.survives(thing, whereabouts) {
+    expect lines[1].ends_with(", since {thing.year}") and says(lines, entry.look)
+  } else {
+    expect lines[1].ends_with(", didn't happen in {thing.year}")
+    expect not entry.absence.is_empty() and says(lines, entry.absence)
+  }
+
+  expect says(lines, "Out of place: not due") == (thing.due is not none)
+  expect says(lines, "The town has asked to keep this") == wishes.has(thing)
+
+  is_asked = app.notebook.has_asked(thing)
+  var causes = List<Text>()
+  for index, way in entry.ways {
+    is_complete = way.causes.all(cause => model.remains(cause, whereabouts))
+    expect says(lines, way.story) == (is_asked and is_complete)
+    expect way.hint.is_empty() or says(lines, way.hint) == (is_asked and not is_complete)
+    if is_asked {
+      if index > 0 { causes.push("or") }
+      for cause in way.causes { causes.push(cause_row(app, cause)) }
+    }
+  }
+
+  shown = lines.filter(line => line == "or" or line.contains(" · "))
+  expect shown.map(line => if line == "or" { line } else { copy line[2..] }) == causes
+}
+
+fn cause_row(app: App, cause: Cause) -> Text {
+  mark = if model.remains(cause, app.timeline.whereabouts) { "✓" } else { "✗" }
+  (title, site): (Str, Site) = match cause {
+    :thing(thing) => (thing.title, thing.site())
+    :object(object, site) =>
+      (if app.notebook.can_name(object, site) { object.title } else { "a substitute" }, site)
+  }
+
+  "{mark} {title} · {site.place.title} {site.era.year}"
 }

@@ -1,5 +1,7 @@
+import /src/app { Command }
 import /src/notebook
-import /src/player
+import /src/player { Deed }
+import /src/reader { detail_on, expect_account, expect_list, screen_of, thing_row }
 import /src/town { Era, Object, Place, Site }
 
 fn well_informed() -> App {
@@ -31,5 +33,43 @@ test "every account fits on the screen" (moves: List<(Object, Place)>) {
   for thing in Thing.all {
     rows = paint.wrapped(account(app, thing), paint.detail_columns).size
     expect rows <= paint.detail_rows
+  }
+}
+
+// Expects each letter to open the cause that it's drawn beside, and Left to come back.
+fn expect_letters(screen: Str, app: App) {
+  for index, letter in ["a", "b", "c", "d", "e", "f"] {
+    var followed = copy app
+    followed.obey(:follow(index))
+    line =
+      detail_on(screen).first_where(row => row.starts_with("{letter} ") and row.contains(" · "))
+    if line is some(cause) {
+      expect followed.page is some(:notebook(reading))
+        and cause.contains(" {reading.thing.title} · ")
+      followed.obey(:step(:west))
+    }
+
+    expect followed == app
+  }
+}
+
+test "each page of the notebook agrees with history, and its letters follow its causes" (
+  deeds: List<Deed>,
+  is_informed: Bool,
+) {
+  var app = if is_informed { well_informed() } else { App.new() }
+  for deed in deeds { player.carry_out(edit app, deed) }
+  for command in [Command.back, :back, :notebook] { app.obey(command) }
+
+  things = Thing.all.filter(thing => app.notebook.knows(thing))
+  rows = things.map(thing => thing_row(app, thing))
+  start = things.find(:bicycles) else panic("they're in the briefing")
+  for steps in 0..things.size {
+    row = (start + steps) % things.size
+    screen = screen_of(app)
+    expect_list(screen, 4, rows, row)
+    expect_account(screen, app, things[row])
+    expect_letters(screen, app)
+    app.obey(:step(:south))
   }
 }

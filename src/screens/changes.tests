@@ -18,8 +18,7 @@ test "taking and leaving an object shows all that came or went, in any history" 
   deeds: List<Deed>,
   choice: u8,
 ) {
-  var app = App.new()
-  for deed in deeds { player.carry_out(edit app, deed) }
+  app = player.after(deeds)
   for object in Object.all {
     if app.timeline.site_of(object) is some(site) and app.notebook.can_find(object) {
       var after = copy app

@@ -1,0 +1,57 @@
+import /src/model
+import /src/player { Deed }
+import /src/reader { detail_on, expect_account, expect_list, list_on, rows_at, says, screen_of }
+import /src/town { Era, Place, Site }
+
+// Goes in, and reads the screen at each row of the list.
+fn expect_workshop(edit app: App, site: Site) {
+  player.go_into(edit app, site)
+  for thing in Thing.all.filter(candidate => candidate.site() == site) {
+    expect app.notebook.knows(thing) or not model.survives(thing, app.timeline.whereabouts)
+  }
+
+  rows = rows_at(app, site)
+  if rows.is_empty() {
+    screen = screen_of(app)
+    expect list_on(screen).is_empty() and says(detail_on(screen), "nothing to show you")
+  }
+
+  for row in 0..rows.size {
+    screen = screen_of(app)
+    expect_list(screen, 11, rows, row)
+    match app.visit?.chosen else panic("nothing is chosen") {
+      :thing(thing) => {
+        expect rows[row].contains(thing.title)
+        expect_account(screen, app, thing)
+      }
+      :object(object) => {
+        lines = detail_on(screen)
+        expect rows[row].ends_with(object.title) and lines[0].equals_no_case_ascii(object.title)
+        expect lines.last()
+          == if object.is_contraband { "Enter Confiscate it" } else { "Enter Take it" }
+      }
+    }
+
+    app.obey(:step(:south))
+  }
+}
+
+test "every workshop's list and accounts agree with history" (
+  deeds: List<Deed>,
+  is_informed: Bool,
+) {
+  var app = player.after(deeds)
+  if is_informed { player.follow_every_lead(edit app) }
+  for era in Era.all {
+    for place in Place.all { expect_workshop(edit app, Site { place, era }) }
+  }
+}
+
+test "a list that's too long for the screen scrolls" {
+  site = Site { place: :loft, era: :georgian }
+  var app = App.new()
+  player.follow_every_lead(edit app)
+  player.pile_goods(edit app, site)
+  expect rows_at(app, site).size == 14
+  expect_workshop(edit app, site)
+}
