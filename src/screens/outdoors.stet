@@ -8,6 +8,9 @@ import ./dossier
 import ./paint { run }
 import ./scene { Scene }
 
+// The caption has two columns of three. A third would be too narrow for most titles.
+const caption_items = 6
+
 pub fn draw(edit frame: Frame, app: App, beat: Int) {
   Scene { timeline: app.timeline, era: app.era, beat }.draw(edit frame)
   for place in Place.all {
@@ -54,7 +57,13 @@ fn draw_caption(edit frame: Frame, app: App) {
     run("{site.place.title}, {site.era.year}", paint.strong),
     run(" · {people.keeper(site)}", paint.faint),
   ])
-  for index, item in app.items_at(site) {
+
+  items = app.items_at(site)
+  for index, item in items.first_items(caption_items) {
     frame.put_row(1 + 30 * (index / 3), 19 + index % 3, dossier.item_label(app, item))
+  }
+
+  if items.size > caption_items {
+    frame.put(61, 21, "and {items.size - caption_items} more inside", paint.faint)
   }
 }

@@ -1,0 +1,54 @@
+import /src/player { Deed }
+import /src/reader { columns_of, rows_at, screen_of }
+import /src/town { Era, Object, Thing }
+
+// Expects the lines under the street to list what's at this site, and to cut nothing short.
+fn expect_caption(edit app: App, site: Site) {
+  player.go_into(edit app, site)
+  app.obey(:back)
+  lines = screen_of(app).lines()
+  expect lines[18].starts_with(" {site.place.title}, {site.era.year} · ")
+  rows = rows_at(app, site)
+  expect columns_of(lines[19..23], 1, 31) + columns_of(lines[19..23], 31, 61) == rows.first_items(6)
+  expect columns_of(lines[19..23], 61, 80).join("")
+    == if rows.size > 6 { "and {rows.size - 6} more inside" } else { "" }
+}
+
+test "the caption says how many things it has no room for" {
+  site = Site { place: :loft, era: :georgian }
+  var app = App.new()
+  player.follow_every_lead(edit app)
+  for object in Object.all.filter(candidate => not candidate.is_contraband) {
+    player.carry_out(edit app, :dump(object, site))
+    expect_caption(edit app, site)
+  }
+
+  expect screen_of(app).contains("and 8 more inside")
+}
+
+test "the caption agrees with history" (deeds: List<Deed>, sites: List<Site>) {
+  var app = player.after(deeds)
+  for site in sites { expect_caption(edit app, site) }
+}
+
+test "a place is marked just if it has traced contraband, or something to ask about" (
+  deeds: List<Deed>,
+) {
+  var app = player.after(deeds)
+  for _ in 0..2 { app.obey(:back) }
+  for era in Era.all {
+    app.obey(:travel(era))
+    screen = screen_of(app)
+    for place in Place.all {
+      site = Site { place, era }
+      has_contraband = Object.all.any(
+        object => object.is_contraband
+          and app.timeline.site_of(object) == site
+          and app.notebook.can_find(object)
+      )
+      has_lead = player.leads(app).any(thing => thing.site() == site)
+      expect screen.contains(" {place.title} ◆") == has_contraband
+      expect screen.contains(" {place.title} ?") == (has_lead and not has_contraband)
+    }
+  }
+}
