@@ -1,0 +1,52 @@
+import /src/model
+import /src/player { Deed }
+import /src/town { Object }
+
+fn picture(timeline: Timeline, era: Era) -> Text {
+  var frame = Frame.new((paint.columns, paint.rows))
+  Scene { timeline, era, beat: 20 }.draw(edit frame)
+  frame.text()
+}
+
+// Some strokes that are only in the picture of one thing.
+const sights: List<(Thing, Text)> = [
+  (:spire, "†"),
+  (:bridge, "█▛▀▜▛▀▀▜▛▀▜█"),
+  (:school, "abc"),
+  (:bell_founding, "Ω"),
+  (:treadwheel, "╰┴╯"),
+  (:swivel_crane, "╦═══╕"),
+  (:miller_fortune, "£"),
+  (:coaching, "▐▀█▀▌"),
+  (:power_house, "┬──*─"),
+  (:lace, "§§"),
+  (:street_lamps, "☼"),
+  (:balloon, "▀███▀"),
+  (:bicycles, "ò^o"),
+]
+
+test "a thing is in the picture just if it stands and has begun" (deeds: List<Deed>) {
+  timeline = player.after(deeds).timeline
+  for era in Era.all {
+    seen = picture(timeline, era)
+    for (thing, strokes) in sights {
+      expect seen.contains(strokes)
+        == (thing.year <= era.year and model.survives(thing, timeline.whereabouts))
+    }
+
+    has_ferry = seen.contains("┬──────────┬")
+    expect has_ferry == (era is :medieval or not model.survives(:bridge, timeline.whereabouts))
+  }
+}
+
+test "taking an object changes no picture of its own era or an earlier one" (deeds: List<Deed>) {
+  before = player.after(deeds).timeline
+  for object in Object.all {
+    site = before.site_of(object) else continue
+    var timeline = copy before
+    timeline.pick_up(object, site)
+    for era in Era.all[..Int(site.era) + 1] {
+      expect picture(timeline, era) == picture(before, era)
+    }
+  }
+}
