@@ -86,7 +86,15 @@ spec fn can_be_open(page: Page, timeline: Timeline, notebook: Notebook) -> Bool 
   }
 }
 
-pub fn App.new() -> App { App {} }
+pub fn App.new() -> App {
+  claim every object: Object { result.timeline.site_of(object) == object.home() }
+  claim every thing: Thing { not result.notebook.has_asked(thing) }
+  claim every object: Object, site: Site {
+    result.notebook.can_name(object, site) == (site == object.home())
+  }
+
+  App {}
+}
 
 pub fn App.site(self) -> Site? { Site { place: try @spot.place(), era: @era } }
 
@@ -212,6 +220,13 @@ pub fn App.obey(edit self, command: Command) {
     if @notebook.has_asked(thing) and not (old @notebook).has_asked(thing) {
       command is :act and old @page is none and old @chosen() == Item.thing(thing)
     }
+  }
+
+  // A substitute is only hinted at until it has been left at that very site.
+  claim every object: Object, site: Site {
+    @notebook.can_name(object, site)
+      == ((old @notebook).can_name(object, site)
+        or leaves(old self, command, object) and site == old @site())
   }
 
   // Asking about a thing leaves it chosen and in view, asks about nothing else and moves nothing.

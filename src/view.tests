@@ -2,7 +2,7 @@
 import random
 import ./app { Command, Item }
 import ./notebook
-import ./player
+import ./player { Deed }
 import ./reader { detail_on, list_on }
 import ./town { Object, Site, Thing }
 
@@ -279,5 +279,26 @@ test "every screen can be drawn, whatever is pressed" (is_informed: Bool, comman
   for beat, command in commands {
     app.obey(command)
     expect page(app, beat).text().contains("OVERSOON")
+  }
+}
+
+test "no screen names contraband before an answer has, whatever is done" (deeds: List<Deed>) {
+  var app = App.new()
+  for deed in deeds {
+    player.carry_out(edit app, deed)
+    named = Thing.all.filter(thing => app.notebook.has_asked(thing)).flat_map(notebook.causes_of)
+    secrets = Object.all.filter(
+      object => object.is_contraband and not named.has(:object(object, object.home()))
+    )
+    for shown in [
+      app,
+      after(app, :back),
+      after(app, :report),
+      after(app, :satchel),
+      after(app, :notebook),
+    ] {
+      screen = page(shown, 0).text().lower_ascii()
+      expect not secrets.any(object => screen.contains(object.title.lower_ascii()))
+    }
   }
 }
