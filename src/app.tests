@@ -93,3 +93,26 @@ test "a report that has been filed is judged afresh after another change" {
   for command in [Command.report, :act] { app.obey(command) }
   expect app.page == :report
 }
+
+test "a page is closed by the key that opened it, or by Esc, and leaves all as it was" (
+  deeds: List<Deed>,
+) {
+  var app = player.after(deeds)
+  if app.page is not none { app.obey(:back) }
+  for opening in [Command.satchel, :notebook, :report, :orders] {
+    for closing in [opening, :back] {
+      var browsing = copy app
+      browsing.obey(opening)
+      expect browsing.page is not none
+      browsing.obey(closing)
+      expect browsing == app
+    }
+  }
+}
+
+test "the patrol goes on after a verdict" {
+  var app = App.new()
+  solve(edit app)
+  for command in [Command.report, :act, each(Command.act, Command.back)] { app.obey(command) }
+  expect app.page is none and not app.has_quit
+}

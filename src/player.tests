@@ -34,6 +34,15 @@ fn choose(edit app: App, row: Size?) {
   app.obey(:act)
 }
 
+// Goes to a list's next row, and expects Up to undo that.
+pub fn step_down(edit app: App) {
+  before = app
+  app.obey(:step(:south))
+  var returned = copy app
+  returned.obey(:step(:north))
+  expect returned == before
+}
+
 pub fn ask(edit app: App, thing: Thing) {
   go_into(edit app, thing.site())
   choose(edit app, app.items_at(thing.site()).find(Item.thing(thing)))

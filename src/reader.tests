@@ -136,3 +136,29 @@ fn cause_row(app: App, cause: Cause) -> Text {
 
   "{mark} {title} · {site.place.title} {site.era.year}"
 }
+
+pub fn in_words(things: [Thing]) -> Text {
+  var words = ""
+  for index, thing in things {
+    if index > 0 {
+      words.add(if index == things.size - 1 { " and " } else { ", " })
+    }
+
+    words.add(thing.title)
+  }
+
+  words
+}
+
+// Expects the lines to say what this cause leads to, as far as answers have told.
+pub fn expect_effects(lines: [Text], app: App, cause: Cause) {
+  effects = Thing.all.filter(
+    thing => app.notebook.has_asked(thing)
+      and chronicle.entries[Int(thing)].ways.any(way => way.causes.has(cause))
+  )
+  expect if effects.is_empty() {
+    not says(lines, "Leads to")
+  } else {
+    says(lines, "Leads to {in_words(effects)}.")
+  }
+}

@@ -302,3 +302,10 @@ test "no screen names contraband before an answer has, whatever is done" (deeds:
     }
   }
 }
+
+test "the header picks out the era that the officer is in" {
+  era = each(Era.all)
+  app = after(after(App.new(), :back), :travel(era))
+  picked = page(app, 0).runs()[0].filter(run => run.style.reverse)
+  expect picked.map(run => run.text) == [" {era.year} "]
+}

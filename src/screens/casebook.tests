@@ -1,7 +1,7 @@
 import /src/app { Command }
 import /src/notebook
 import /src/player { Deed }
-import /src/reader { detail_on, expect_account, expect_list, screen_of, thing_row }
+import /src/reader { detail_on, expect_account, expect_effects, expect_list, screen_of, thing_row }
 import /src/town { Era, Object, Place, Site }
 
 fn well_informed() -> App {
@@ -69,7 +69,8 @@ test "each page of the notebook agrees with history, and its letters follow its 
     screen = screen_of(app)
     expect_list(screen, 4, rows, row)
     expect_account(screen, app, things[row])
+    expect_effects(detail_on(screen), app, :thing(things[row]))
     expect_letters(screen, app)
-    app.obey(:step(:south))
+    player.step_down(edit app)
   }
 }

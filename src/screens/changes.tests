@@ -7,6 +7,7 @@ import /src/town { Object, Site }
 fn expect_changes(before: App, after: App, heading: Str) {
   (was, now) = (before.timeline.whereabouts, after.timeline.whereabouts)
   changed = Thing.all.filter(thing => model.survives(thing, was) != model.survives(thing, now))
+  expect changed.all(thing => after.notebook.knows(thing))
   screen = screen_of(after)
   lines = screen.lines()
   expect lines[2] == " {heading}"

@@ -1,6 +1,8 @@
 import /src/model
 import /src/player { Deed }
-import /src/reader { detail_on, expect_account, expect_list, list_on, rows_at, says, screen_of }
+import /src/reader {
+  detail_on, expect_account, expect_effects, expect_list, list_on, rows_at, says, screen_of,
+}
 import /src/town { Era, Place, Site }
 
 // Goes in, and reads the screen at each row of the list.
@@ -8,6 +10,11 @@ fn expect_workshop(edit app: App, site: Site) {
   player.go_into(edit app, site)
   for thing in Thing.all.filter(candidate => candidate.site() == site) {
     expect app.notebook.knows(thing) or not model.survives(thing, app.timeline.whereabouts)
+  }
+
+  if site.place is :crossing {
+    has_bridge = site.era is not :medieval and model.survives(:bridge, app.timeline.whereabouts)
+    expect screen_of(app).contains("════") == has_bridge
   }
 
   rows = rows_at(app, site)
@@ -27,12 +34,13 @@ fn expect_workshop(edit app: App, site: Site) {
       :object(object) => {
         lines = detail_on(screen)
         expect rows[row].ends_with(object.title) and lines[0].equals_no_case_ascii(object.title)
+        expect_effects(lines, app, :object(object, site))
         expect lines.last()
           == if object.is_contraband { "Enter Confiscate it" } else { "Enter Take it" }
       }
     }
 
-    app.obey(:step(:south))
+    player.step_down(edit app)
   }
 }
 

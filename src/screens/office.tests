@@ -1,7 +1,7 @@
 import /src/app { Command }
 import /src/model
 import /src/player { Deed }
-import /src/reader { columns_of, expect_by_era, marked, says, screen_of }
+import /src/reader { columns_of, expect_by_era, in_words, marked, says, screen_of }
 import /src/town { Thing }
 
 fn expect_report(app: App) {
@@ -46,19 +46,6 @@ test "the report would fit if every honest thing after 1420 were disrupted" {
   var frame = Frame.new((paint.columns, paint.rows))
   changes.draw_by_era(edit frame, App.new(), disruption_top, things)
   expect_by_era(frame.text().lines()[disruption_top..23], things, model.as_found())
-}
-
-fn in_words(things: [Thing]) -> Text {
-  var words = ""
-  for index, thing in things {
-    if index > 0 {
-      words.add(if index == things.size - 1 { " and " } else { ", " })
-    }
-
-    words.add(thing.title)
-  }
-
-  words
 }
 
 fn expect_verdict(app: App) {

@@ -44,6 +44,6 @@ test "the satchel lists what has been moved, and Enter does what it offers" (
       expect pressed == app
     }
 
-    app.obey(:step(:south))
+    player.step_down(edit app)
   }
 }

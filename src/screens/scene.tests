@@ -50,3 +50,14 @@ test "taking an object changes no picture of its own era or an earlier one" (dee
     }
   }
 }
+
+test "a house has its roof just while its thing stands" (deeds: List<Deed>, era: Era) {
+  timeline = player.after(deeds).timeline
+  for house in houses {
+    var frame = Frame.new((plot_columns, plot_rows + 1))
+    Scene { timeline, era, beat: 0 }.draw_place(edit frame, house.thing.place, 0, 0)
+    eaves = frame.text().lines()[plot_rows - 1 - house.storeys].char_list().get(house.column)
+    expect (eaves == '▟')
+      == (house.thing.year <= era.year and model.survives(house.thing, timeline.whereabouts))
+  }
+}
