@@ -20,8 +20,10 @@
 - Contraband stays hidden until an answer names it as a cause. Any answer will do, even one about something honest.
 - An answer gives all of a thing's sets of causes. A substitute is only hinted at until the right object has been left in the right place and era.
 - A workshop lists its things in the order of their years, and then its objects. Things that an answer names are listed at once.
+- In the street, the caption lists the first six things and objects at a place, and says how many more are inside.
 - In a workshop, the key for the era that the officer is already in does nothing.
 - The officer can ask about anything in the notebook, even if it no longer stands or never did. The notebook forgets nothing, and always shows the present state of history.
 - Honest goods can be left in any workshop of their own era or a later one, and the satchel has no limit. One that's left in the wrong place, or kept, supports nothing.
 - When there's no bridge there's a ferry, so no change cuts off part of the town.
 - The best rank needs the least disruption, and the middle one allows four more. The patrol can go on after a report is filed.
+- Quitting asks first, except on the verdict.

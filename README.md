@@ -24,18 +24,41 @@ It needs a UTF-8 terminal of at least 80x24.
 `!` is out of place, `✓` stands, `✗` doesn't, `♥` is one of the town's wishes, `◆` is an object and `?` is something to ask about. To begin, press Enter three times, and Nan Spoke will tell you about her bicycles.
 
 ## What's proved
+These hold for every command in every state of the game. The proofs stop at that state, so that it's drawn truly is only tested. They take the story's causes and the town's tables as written.
+
+**History**
 - A thing stands if one complete set of its causes remains, and not otherwise.
-- Picking an object up or leaving it changes nothing in that year or before it, and moves no other object.
-- History depends only on where the objects are, so putting one back restores exactly what it supported. An object in the satchel can always be put back where it was first found.
+- Nothing that you do changes what stands in the year that you're in, or before it.
+- History depends only on where the objects are, so putting one back restores exactly what it supported.
+
+**Objects**
+- Only Enter or Space moves an object, and just the chosen one. It goes from the workshop that you're in to the satchel, or from the satchel to that workshop. The changes that are then listed are all that came or went, and no others.
+- An object in the satchel can always be put back where it was first found. Honest goods can be left in any workshop of their own era or a later one, and nowhere else.
 - No object is ever in a time before the one where it was found, and contraband is only ever in its hiding place or the satchel.
-- A report is acceptable just when all the contraband is seized and every wish stands, and then nothing out of place is left.
+
+**Asking**
 - Asking about a thing counts for that thing alone, and moves no object. It stays chosen until you step through the list, leave the workshop or its era, or move an object.
+- The notebook forgets nothing, and each thing in it is listed at its workshop. Once you've asked about them all, you've traced all the contraband.
+- Contraband isn't listed in its workshop, and can't be seized, until an answer has named it. A substitute counts as found just when you've left it at that very site.
+
+**The report**
+- A report is acceptable just when all the contraband is seized and every wish stands, and then nothing out of place is left. Filing one that's acceptable gets a verdict, and nothing else does.
+- Disruption counts, once each, the honest things that differ from the town as it was found. No acceptable report has less than the least that the game names.
+
+**Commands**
+- No command panics or hangs. The chosen item is always in its list, and the notebook is always open at something that it knows.
+- The game only quits at `q` on the verdict, or at `y` when it asks. Ctrl-C and signals are handled outside the game.
 
 ## What's only tested
-- The least disruption that the game names can be reached and can't be beaten. A test tries every arrangement of the goods that can matter.
-- Questions lead to all the contraband, and the job can be finished after any earlier play.
-- The marker and the answer on the screen are those of the chosen thing, and the arrows and the notebook carry on from it. A test asks questions in random orders and histories.
-- Counting disruption, walking, the keys and the screens, including that the keys move the object that you chose and file only an acceptable report. test/run.stet plays a whole patrol in the built program.
+Most of these tests play drawn patrols, and compare them with a slow model of the rules.
+- The least disruption can be reached, and the job can be finished after any earlier play. That includes walking to every door.
+- The marks, lists, accounts and counts on the screens agree with history, and no screen names contraband or a substitute too soon. In the picture, the houses and thirteen of the sights are checked.
+- The screens fit in 80x24. The report and the verdict, with its rank, are read for every way to finish with the goods where they matter or in the satchel.
+- The marker and the answer on the screen are those of the chosen thing, and the arrows and the notebook carry on from it.
+- What the other keys do, and that keys reach the game from a terminal. test/run.stet plays a whole patrol in the built program.
+
+## What's checked as it runs
+Drawing isn't proved free of panics. Its arithmetic and indexes are checked as it runs. That each cause is earlier than its effect is checked when the program is built.
 
 ## The code
-src/town.stet names everything, and src/story/ has the causes and the words, which spoil the puzzle. src/history.stet, src/timeline.stet and src/report.stet are the rules. src/app.stet obeys the player, and src/screens/ draws.
+src/town.stet names everything, and src/story/ has the causes and the words, which spoil the puzzle. src/history.stet, src/timeline.stet and src/report.stet are the rules. src/app.stet obeys the player, and src/screens/ draws. For tests, src/model.tests has the model, src/player.tests plays by the game's commands and src/reader.tests reads the screen.
