@@ -117,8 +117,11 @@ test "a thing that didn't happen stays chosen" {
       + "✗ printed cloth, ✓ lacemaking, or, ✗ silk weaving, ✓ the coaching trade"
 }
 
+// Takes the fiddle from the chapel, and goes into the Weavers in 1750.
+const carry_the_fiddle = "LKH3\rk\r\r\x7fLLLLLJH4\r"
+
 test "asking leaves an object where it is, at the end of the list" {
-  bring_the_fiddle = "LKH3\rk\r\r\x7fLLLLLJH4\rs\r\r"
+  bring_the_fiddle = carry_the_fiddle + "s\r\r"
   screen = screen_after(bring_the_fiddle + "jj\r")
   expect list_on(screen) == weavers_after_asking + ["  ◆  a fiddle"]
   expect screen.contains("A guinea a ride")
@@ -126,6 +129,12 @@ test "asking leaves an object where it is, at the end of the list" {
   below = screen_after(bring_the_fiddle + "jj\r\x1b[B")
   expect marked_row(below) == "▶ ◆  a fiddle"
   expect below.contains("Take it") and below.contains("Weavers, 1750")
+}
+
+test "leaving an object leaves the answer in view" {
+  screen = screen_after(carry_the_fiddle + "jj\rs\r\r")
+  expect list_on(screen) == weavers_after_asking + ["  ◆  a fiddle"]
+  expect screen.contains("A guinea a ride")
 }
 
 test "the key for the era that the officer is in leaves the answer in view" {
