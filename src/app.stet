@@ -240,11 +240,13 @@ pub fn App.obey(edit self, command: Command) {
       }
   }
 
-  // What's chosen stays so until the officer steps through the list, goes away or moves an object.
+  // What's chosen stays so until the officer steps through the list, goes away or takes it.
   claim if not (command is :step(_) and old @page is none)
       and @visit?.site == (old @visit)?.site
-      and @timeline.whereabouts == old @timeline.whereabouts {
+      and not (any object: Object { takes(old self, command, object) }) {
     @chosen() == old @chosen()
+      // An object that's left in an empty workshop is all that there is to choose.
+      or old @chosen() is none and any object: Object { leaves(old self, command, object) }
   }
 
   match (command, @page) {
