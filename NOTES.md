@@ -3,7 +3,6 @@
 ## Open questions
 - SPEC.md doesn't say how disruption is measured. Here it's the number of honest things that differ from the town as it was found: one for each that's lost, and one for each that's new.
 - SPEC.md doesn't ask for saved games, so the program touches no files and a patrol lasts one sitting.
-- Does leaving an object from the satchel count as choosing something else, in rule 7? Here it does, so the marker goes to the top of the workshop's list, as it does after taking an object or going to another era.
 
 ## Rules that must always hold
 1. Nothing that I do changes the year I'm standing in, or any year before it.
@@ -21,7 +20,7 @@
 - An answer gives all of a thing's sets of causes. A substitute is only hinted at until the right object has been left in the right place and era.
 - A workshop lists its things in the order of their years, and then its objects. Things that an answer names are listed at once.
 - In the street, the caption lists the first six things and objects at a place, and says how many more are inside.
-- In a workshop, the key for the era that the officer is already in does nothing.
+- In a workshop, the marker goes to the top of the list after the officer takes an object or goes to another era. The key for the present era does nothing.
 - The officer can ask about anything in the notebook, even if it no longer stands or never did. The notebook forgets nothing, and always shows the present state of history.
 - Honest goods can be left in any workshop of their own era or a later one, and the satchel has no limit. One that's left in the wrong place, or kept, supports nothing.
 - When there's no bridge there's a ferry, so no change cuts off part of the town.

@@ -37,7 +37,7 @@ These hold for every command in every state of the game. The proofs stop at that
 - No object is ever in a time before the one where it was found, and contraband is only ever in its hiding place or the satchel.
 
 **Asking**
-- Asking about a thing counts for that thing alone, and moves no object. It stays chosen until you step through the list, leave the workshop or its era, or move an object.
+- Asking about a thing counts for that thing alone, and moves no object. It stays chosen until you step through the list, or leave the workshop or its era.
 - The notebook forgets nothing, and each thing in it is listed at its workshop. Once you've asked about them all, you've traced all the contraband.
 - Contraband isn't listed in its workshop, and can't be seized, until an answer has named it. A substitute counts as found just when you've left it at that very site.
 

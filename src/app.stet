@@ -122,11 +122,16 @@ fn items(site: Site, timeline: Timeline, notebook: Notebook) -> List<Item> {
   things + objects
 }
 
-// A visit begins at the top of the list.
-fn Visit.new(site: Site, timeline: Timeline, notebook: Notebook) -> Visit {
+// Chooses `keeping` if it's in the list, or else the top of the list.
+fn Visit.new(site: Site, timeline: Timeline, notebook: Notebook, keeping: Item? = none) -> Visit {
   claim result.site == site and has_fair_choice(result, timeline, notebook)
+  claim if keeping is some(item) and is_listed(item, site, timeline, notebook) {
+    result.chosen == item
+  }
 
-  Visit { site, chosen: items(site, timeline, notebook).first() }
+  listed = items(site, timeline, notebook)
+  if keeping is some(item) and listed.has(item) { return Visit { site, chosen: item } }
+  Visit { site, chosen: listed.first() }
 }
 
 // Returns the chosen item's row in the workshop's list.
@@ -375,7 +380,7 @@ fn App.change_history(edit self, take changed: Timeline, object: Object, site: S
   @timeline = changed
   @notebook.note(things)
   @page = :ripple(Ripple { object, site, things })
-  @visit = Visit.new(site, @timeline, @notebook)
+  @visit = Visit.new(site, @timeline, @notebook, keeping: @visit?.chosen)
 }
 
 fn App.enter(edit self, site: Site) {
