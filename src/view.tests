@@ -6,12 +6,16 @@ import ./player { Deed }
 import ./reader { detail_on, list_on }
 import ./town { Object, Site, Thing }
 
+// Types the keys, and returns the text on the screen afterward.
+fn type_into(edit session: ui.Session, edit app: App, typed: Str) -> Text {
+  session.send_keys(typed, uses_alt: false)
+  session.render((edit provider) => with ui.View = edit provider { show(edit app) }).text()
+}
+
 // Dismisses the orders before it types the keys.
 fn screen_of_size(size: (Int, Int), typed: Str) -> Text {
   var app = App.new(), session = ui.Session.new(size)
-  session.send_keys("\r" + typed, uses_alt: false)
-  frame = session.render((edit provider) => with ui.View = edit provider { show(edit app) })
-  frame.text()
+  type_into(edit session, edit app, "\r" + typed)
 }
 
 // Returns the text on the screen after these keys are typed.
@@ -35,6 +39,17 @@ test "the bridge isn't there before it's built" {
 test "a large terminal has the page in its middle, and a small one is asked to grow" {
   expect officer_column(screen_of_size((100, 40), "")) == 18
   expect screen_of_size(each((79, 24), (80, 23)), "").contains("Needs 80x24")
+}
+
+test "a window that's too small neither takes an object nor gives up the patrol" {
+  var app = App.new(), session = ui.Session.new((80, 24))
+  before = type_into(edit session, edit app, "\r1LKH\rj")
+  expect before.contains("Take it")
+  session.resize((79, 24))
+  expect type_into(edit session, edit app, each("\r\r", "qy")).contains("Needs 80x24")
+  expect not session.has_quit()
+  session.resize((80, 24))
+  expect type_into(edit session, edit app, "") == before
 }
 
 test "bicycles and a balloon are seen in 1750, and not before" {
