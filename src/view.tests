@@ -52,6 +52,31 @@ test "a window that's too small neither takes an object nor gives up the patrol"
   expect type_into(edit session, edit app, "") == before
 }
 
+const some_keys = "\r hjklHJKL1234snrqy?"
+
+test "a key reaches the game just if the game can be seen, however the window is resized" (
+  deeds: List<Deed>,
+  turns: List<(u8, u8, u8)>,
+) {
+  var app = player.after(deeds), session = ui.Session.new((80, 24))
+  var expected = copy app
+  for (width, height, choice) in turns {
+    (columns, rows) = (Int(width), Int(height) % 60)
+    key = some_keys[choice % some_keys.size]
+    has_room = columns >= 80 and rows >= 24
+    if has_room {
+      pressed: tui.Key = if key == '\r' { :enter } else { :char(Char(key)) }
+      expected.obey(keys.command(pressed, :plain) else panic("each of these means something"))
+    }
+
+    session.resize((columns, rows))
+    screen = type_into(edit session, edit app, "{Char(key)}")
+    expect app == expected and session.has_quit() == expected.has_quit
+    if app.has_quit { return }
+    expect screen.contains("OVERSOON") == has_room
+  }
+}
+
 test "bicycles and a balloon are seen in 1750, and not before" {
   sight = each("ò^o", "▀███▀")
   expect screen_after("").contains(sight) and not screen_after("3").contains(sight)
