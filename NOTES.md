@@ -25,4 +25,5 @@
 - Honest goods can be left in any workshop of their own era or a later one, and the satchel has no limit. One that's left in the wrong place, or kept, supports nothing.
 - When there's no bridge there's a ferry, so no change cuts off part of the town.
 - The best rank needs the least disruption, and the middle one allows four more. The patrol can go on after a report is filed.
-- Quitting asks first, except on the verdict.
+- Quitting asks first, except on the verdict or at Ctrl-C.
+- While the window is smaller than 80x24, the patrol waits and the game's keys do nothing. Ctrl-C still quits.

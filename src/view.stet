@@ -15,7 +15,18 @@ import ./town { Era, wishes }
 
 const beat_length = 200ms
 
+// In a window that's too small, the game takes no keys, since nobody could see what they did.
 pub fn show(edit app: App) {
+  ui.with_size((columns, rows) => if columns < paint.columns or rows < paint.rows {
+    ui.text(
+      "Needs {paint.columns}x{paint.rows}. Please enlarge the window, or press Ctrl-C to quit."
+    )
+  } else {
+    play(edit app)
+  })
+}
+
+fn play(edit app: App) {
   ui.intercept_keys(event => {
     :key(key, mods) = event else return false
     app.obey(keys.command(key, mods) else return false)
@@ -25,17 +36,13 @@ pub fn show(edit app: App) {
 
   _ = ui.every("beat", beat_length)
   beat = ui.elapsed().ms() / beat_length.ms()
-  ui.canvas((edit frame) => {
-    if frame.columns < paint.columns or frame.rows < paint.rows {
-      frame.put(0, 0, "Needs {paint.columns}x{paint.rows}. Please enlarge the window.", paint.plain)
-    } else {
-      frame.put_frame(
-        (frame.columns - paint.columns) / 2,
-        (frame.rows - paint.rows) / 2,
-        page(app, beat),
-      )
-    }
-  })
+  ui.canvas(
+    (edit frame) => frame.put_frame(
+      (frame.columns - paint.columns) / 2,
+      (frame.rows - paint.rows) / 2,
+      page(app, beat),
+    )
+  )
 }
 
 fn page(app: App, beat: Int) -> Frame {
