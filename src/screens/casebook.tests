@@ -2,6 +2,7 @@ import /src/app { Command }
 import /src/notebook
 import /src/player { Deed }
 import /src/reader { detail_on, expect_account, expect_effects, expect_list, screen_of, thing_row }
+import /src/story { chronicle }
 import /src/town { Era, Object, Place, Site }
 
 fn well_informed() -> App {
@@ -32,6 +33,28 @@ test "every account fits on the screen" (moves: List<(Object, Place)>) {
 
   for thing in Thing.all {
     rows = paint.wrapped(account(app, thing), paint.detail_columns).size
+    expect rows <= paint.detail_rows
+  }
+}
+
+fn rows_of(words: Str) -> Int { paint.wrapped([[run(words)]], paint.detail_columns).size }
+
+// How many more rows an account would need, with the longer of these in place of the one shown.
+fn growth(is_first_shown: Bool, first: Str, second: Str) -> Int {
+  max(rows_of(first), rows_of(second)) - rows_of(if is_first_shown { first } else { second })
+}
+
+// Several accounts have no row to spare, and only in histories that are seldom drawn.
+test "every account would fit if all its longest words were shown at once" {
+  app = well_informed()
+  for entry in chronicle.entries {
+    var rows = paint.wrapped(account(app, entry.thing), paint.detail_columns).size
+    rows += growth(app.timeline.stands(entry.thing), entry.look, entry.absence)
+    for way in entry.ways {
+      is_complete = way.is_complete(app.timeline.history, app.timeline.whereabouts)
+      rows += growth(is_complete, "“{way.story}”", "“{way.hint}”")
+    }
+
     expect rows <= paint.detail_rows
   }
 }
