@@ -3,7 +3,7 @@ import random
 import ./app { Command, Item }
 import ./notebook
 import ./player { Deed }
-import ./reader { detail_on, list_on }
+import ./reader { detail_on, list_on, says }
 import ./town { Object, Site, Thing }
 
 // Types the keys, and returns the text on the screen afterward.
@@ -121,6 +121,12 @@ test "a thing stays chosen when its answer adds rows above it" {
   expect causes_on(screen).join(", ")
     == "✓ the balloon, ✓ the stone bridge, or, "
       + "✗ printed cloth, ✓ lacemaking, or, ✗ silk weaving, ✓ the coaching trade"
+}
+
+test "the fortune's hints don't blame lace and the London coach while the town has both" {
+  lines = detail_on(screen_after(ask_about_the_fortune))
+  expect says(lines, "✓ lacemaking") and not says(lines, "if we had lace")
+  expect says(lines, "✓ the coaching trade") and not says(lines, "if we could get it to London")
 }
 
 test "asking again changes nothing" {
