@@ -1,4 +1,4 @@
-import ./history { as_found }
+import ./history { Cause, as_found }
 import ./town { Object, Site, Thing, wishes }
 
 fn stands_after(moves: [(Object, Site?)], thing: Thing) -> Bool {
@@ -60,4 +60,43 @@ test "each smuggled object holds up something that the town wants to keep" {
   for object in Object.all.filter(candidate => candidate.is_contraband) {
     expect wishes.any(wish => not stands_after([(object, none)], wish))
   }
+}
+
+fn can_be_missing(cause: Cause) -> Bool {
+  match cause {
+    :object(_, _) => true
+    :thing(thing) => chronicle.entry(thing).ways.all(way => way.causes.any(can_be_missing))
+  }
+}
+
+// Matches whole words only, in capitals or not.
+fn has_phrase(words: Str, phrase: Str) -> Bool { spaced(words).contains(spaced(phrase)) }
+
+fn spaced(words: Str) -> Text {
+  var letters = " "
+  for char in words.lower_ascii().chars {
+    letters.push_char(if char is 'a'..='z' { char } else { ' ' })
+  }
+
+  letters + " "
+}
+
+// A hint is shown whichever cause is missing, so one that picked among them could blame the wrong
+// one.
+test "if several of a way's causes can be missing, its hint names them all" {
+  var unnamed = List<Text>()
+  for entry in chronicle.entries {
+    for way in entry.ways {
+      doubtful = way.causes.filter(can_be_missing)
+      if way.hint.is_empty() or doubtful.size < 2 { continue }
+      for cause in doubtful {
+        :thing(thing) = cause else panic("the hint would have to give away a substitute")
+        if not has_phrase(way.hint, thing.title.trim_prefix("the ")) {
+          unnamed.push("{entry.thing.name}: {thing.name}")
+        }
+      }
+    }
+  }
+
+  expect unnamed.join(", ") == ""
 }
