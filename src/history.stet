@@ -13,7 +13,7 @@ pub fn left_at(object: Object, place: Place, era: Era) -> Cause {
 }
 
 // One complete set of causes. `story` is what a craftsperson says while all of them remain, and
-// `hint` is what they say otherwise.
+// `hint` is what they say otherwise, so it has to be true whichever of them is missing.
 pub data Way { causes: List<Cause>, story: Text = "", hint: Text = "" }
 
 // `look` is what the officer sees while the thing stands, and `absence` is what's there instead.

@@ -177,12 +177,12 @@ pub const entries: List<Entry> = [
       Way {
         causes: [:thing(:treadwheel), :thing(:miller_fortune)],
         story: "Quern money, and nine years of two men walking in a wheel.",
-        hint: "An ordinary crane would have lifted the stones too, only slower.",
+        hint: "A treadwheel would lift the stones too, but it takes that and the Quern fortune.",
       },
       Way {
         causes: [:thing(:treadwheel), :thing(:wool_fortune)],
         story: "The weavers chipped in, tired of wet cloth.",
-        hint: "And the weavers might have paid for it.",
+        hint: "A treadwheel and the wool fortune might do.",
       },
     ],
   },

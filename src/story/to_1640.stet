@@ -144,7 +144,7 @@ pub const entries: List<Entry> = [
       Way {
         causes: [:thing(:bridge), :thing(:dished_wheels)],
         story: "It's four days to London, and passengers arrive with most of their teeth.",
-        hint: "A properly built coach would manage without any marvels.",
+        hint: "Coach building and the stone bridge, together, would manage without any marvels.",
       },
     ],
   },

@@ -117,7 +117,7 @@ pub const entries: List<Entry> = [
       Way {
         causes: [:thing(:orchard), :thing(:silk)],
         story: "We raised them in the orchard's nursery, from the weavers' prunings.",
-        hint: "Our orchard could raise cuttings, if anyone else in town grew the tree.",
+        hint: "Silk weaving leaves prunings, and an orchard could raise them. It takes both.",
       },
     ],
   },
@@ -170,12 +170,12 @@ pub const entries: List<Entry> = [
       Way {
         causes: [:thing(:chintz), :thing(:lace)],
         story: "Printed gowns with lace cuffs. Every farmer's wife in the county has two.",
-        hint: "Patterned cloth would have sold, if we had lace to trim it.",
+        hint: "Gowns would sell, but they take both printed cloth and lacemaking.",
       },
       Way {
         causes: [:thing(:silk), :thing(:coaching)],
         story: "Our silk goes up to London on the coach, and comes back as money.",
-        hint: "So would silk, if we could get it to London.",
+        hint: "London would pay, but that takes both silk weaving and the coaching trade.",
       },
     ],
   },
