@@ -63,3 +63,18 @@ test "a list that's too long for the screen scrolls" {
   expect rows_at(app, site).size == 14
   expect_workshop(edit app, site)
 }
+
+test "a school that was never founded doesn't speak of a guildhall that was never built" {
+  var app = player.after([:fetch(:spinner), :fetch(:grease)])
+  player.ask(edit app, :school)
+  lines = detail_on(screen_of(app))
+  expect says(lines, "✗ the guildhall") and not says(lines, "The guildhall's upper room")
+}
+
+test "a yard that has the swivel crane doesn't say that it can lift nothing" {
+  var app = App.new()
+  for thing in [Thing.bridge, :treadwheel] { player.ask(edit app, thing) }
+  screen = screen_of(app)
+  expect screen.contains("!  the swivel crane")
+  expect not says(detail_on(screen), "Nothing here could lift")
+}
