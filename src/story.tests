@@ -100,3 +100,30 @@ test "if several of a way's causes can be missing, its hint names them all" {
 
   expect unnamed.join(", ") == ""
 }
+
+// Whether the thing stands in every history that has this cause.
+fn rests_on(cause: Cause, thing: Thing) -> Bool {
+  :thing(effect) = cause else return false
+  effect == thing
+    or chronicle.entry(effect).ways.all(way => way.causes.any(earlier => rests_on(earlier, thing)))
+}
+
+// Returns the things that the words name, and that may be missing even though these causes remain.
+fn taken_for_granted(words: Str, causes: [Cause]) -> List<Thing> {
+  Thing.all.filter(
+    thing => (has_phrase(words, thing.title.trim_prefix("the ")) or has_phrase(words, thing.name))
+      and can_be_missing(:thing(thing))
+      and not causes.any(cause => rests_on(cause, thing))
+  )
+}
+
+// Only a hint may speak of what might have been.
+test "a description or a story names no other thing that may be missing while it's shown" {
+  entry = chronicle.entry(each(Thing.all))
+  itself = Cause.thing(entry.thing)
+  expect taken_for_granted(entry.look, [itself]) == []
+  expect taken_for_granted(entry.absence, []).filter(thing => thing != entry.thing) == []
+  for way in entry.ways {
+    expect taken_for_granted(way.story, way.causes + [itself]) == []
+  }
+}
