@@ -125,7 +125,7 @@ pub const entries: List<Entry> = [
   Entry {
     thing: :treadwheel,
     look: "A crane, worked by two men who walk inside a great wheel and complain.",
-    absence: "Nothing here could lift more than a barrel.",
+    absence: "It hasn't occurred to anyone to climb inside a wheel.",
     ways: [
       Way {
         causes: [:thing(:wheelmaking), left_at(:sketchbook, :yard, :medieval)],

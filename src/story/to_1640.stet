@@ -151,7 +151,7 @@ pub const entries: List<Entry> = [
   Entry {
     thing: :school,
     look: "Forty children chanting the seven times table, in several versions.",
-    absence: "The guildhall's upper room is used for storing bunting.",
+    absence: "The children are out scaring crows, and can't count how many.",
     ways: [
       Way {
         causes: [:thing(:lessons), :thing(:guildhall)],
