@@ -245,6 +245,11 @@ pub fn App.obey(edit self, command: Command) {
       }
   }
 
+  // The officer stays in a workshop and its era until told to go back or to travel.
+  claim if old @visit is some(visit) and @visit?.site != visit.site {
+    old @page is none and command is :back | :travel(_)
+  }
+
   // What's chosen stays so until the officer steps through the list, goes away or takes it.
   claim if not (command is :step(_) and old @page is none)
       and @visit?.site == (old @visit)?.site

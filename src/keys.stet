@@ -37,6 +37,12 @@ claim every key: Key, mods: Mods {
   (command(key, mods) is some(:act)) == (key is :enter | :char(' ') and mods is :plain)
 }
 
+// Only q and y can end a patrol.
+claim every key: Key, mods: Mods {
+  (command(key, mods) is some(:quit)) == (key is :char('q') and mods is :plain)
+    and (command(key, mods) is some(:yes)) == (key is :char('y') and mods is :plain)
+}
+
 // Ctrl-C, Ctrl-Z and the like are left to the terminal.
 claim every key: Key, mods: Mods {
   if mods.has_ctrl { command(key, mods) is none }
