@@ -3,6 +3,9 @@
 ## Open questions
 - SPEC.md doesn't say how disruption is measured. Here it's the number of honest things that differ from the town as it was found: one for each that's lost, and one for each that's new.
 - SPEC.md doesn't ask for saved games, so the program touches no files and a patrol lasts one sitting.
+- May a hint name its substitute? Distilling's does: "if the flask had lived here". It's kept, since the same answer names the flask as a cause where it is.
+- Should Ctrl-H go back too? A few terminals send it for Backspace. Here no Ctrl key means anything to the game, so on those only Esc goes back.
+- Should Ctrl-C ask before it ends a patrol? Here it quits at once, as in other programs.
 
 ## Rules that must always hold
 1. Nothing that I do changes the year I'm standing in, or any year before it.
@@ -17,7 +20,7 @@
 ## Other rules
 - Each thing has a year of its own, and is seen and asked about at the first visit after it. So an object's effects first show in the next era, and nothing left in 1750 has any.
 - Contraband stays hidden until an answer names it as a cause. Any answer will do, even one about something honest.
-- An answer gives all of a thing's sets of causes. A substitute is only hinted at until the right object has been left in the right place and era.
+- An answer gives all of a thing's sets of causes. A hint is shown while its set is incomplete, and has to be true whichever cause is missing. A substitute is only hinted at until the right object has been left in the right place and era.
 - A workshop lists its things in the order of their years, and then its objects. Things that an answer names are listed at once.
 - In the street, the caption lists the first six things and objects at a place, and says how many more are inside.
 - In a workshop, the marker goes to the top of the list after the officer takes an object or goes to another era. The key for the present era does nothing.

@@ -52,8 +52,9 @@ These hold for every command in every state of the game. The proofs stop at that
 ## What's only tested
 Most of these tests play drawn patrols, and compare them with a slow model of the rules.
 - The least disruption can be reached, and the job can be finished after any earlier play. That includes walking to every door.
-- The marks, lists, accounts and counts on the screens agree with history, and no screen names contraband or a substitute too soon. In the picture, the houses and thirteen of the sights are checked.
-- The screens fit in 80x24. The report and the verdict, with its rank, are read for every way to finish with the goods where they matter or in the satchel.
+- The marks, lists, accounts and counts on the screens agree with history. No screen names contraband too soon, and no list of causes names a substitute too soon. In the picture, the houses and thirteen of the sights are checked.
+- The story's words name nothing that may be missing, except in a hint. A hint that could be about several causes names them all. What the sentences mean isn't checked.
+- The screens fit in 80x24, and in a smaller window no key plays the game. The report and the verdict, with its rank, are read for every way to finish with the goods where they matter or in the satchel.
 - The marker and the answer on the screen are those of the chosen thing, and the arrows and the notebook carry on from it.
 - What the other keys do, and that keys reach the game from a terminal. test/run.stet plays a whole patrol in the built program.
 
