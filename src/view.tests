@@ -61,6 +61,7 @@ test "a key reaches the game just if the game can be seen, however the window is
   var app = player.after(deeds), session = ui.Session.new((80, 24))
   var expected = copy app
   for (width, height, choice) in turns {
+    if app.has_quit { return }  // The program has ended.
     (columns, rows) = (Int(width), Int(height) % 60)
     key = some_keys[choice % some_keys.size]
     has_room = columns >= 80 and rows >= 24
@@ -72,8 +73,7 @@ test "a key reaches the game just if the game can be seen, however the window is
     session.resize((columns, rows))
     screen = type_into(edit session, edit app, "{Char(key)}")
     expect app == expected and session.has_quit() == expected.has_quit
-    if app.has_quit { return }
-    expect screen.contains("OVERSOON") == has_room
+    expect app.has_quit or screen.contains("OVERSOON") == has_room
   }
 }
 
