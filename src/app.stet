@@ -3,7 +3,7 @@ import ./notebook { Notebook, forgets_nothing, is_in_sight }
 import ./report
 import ./street { Direction, Spot }
 import ./timeline { Timeline, is_same_through, may_be_left }
-import ./town { Era, Object, Site, Thing }
+import ./town { Era, Object, Petition, Site, Thing }
 
 pub type Command =
   | step(Direction)
@@ -43,6 +43,7 @@ pub type Page =
   | resignation
 
 pub type App {
+  pub readonly petition: Petition = :town,
   pub readonly timeline: Timeline = Timeline.new(),
   pub readonly notebook: Notebook = Notebook.new(),
   pub readonly era: Era = :georgian,
@@ -56,7 +57,7 @@ pub type App {
   claim if @visit is some(visit) { @spot.place() == visit.site.place and @era == visit.site.era }
   // What's chosen is in the workshop's list, and something is chosen unless that's empty.
   claim if @visit is some(visit) { has_fair_choice(visit, @timeline, @notebook) }
-  claim if @page is some(page) { can_be_open(page, @timeline, @notebook) }
+  claim if @page is some(page) { can_be_open(page, @petition, @timeline, @notebook) }
   // Contraband can't be seized until it has been traced.
   claim every object: Object {
     if @timeline.is_carried(object) { is_in_sight(object, @notebook) }
@@ -76,12 +77,17 @@ spec fn has_fair_choice(visit: Visit, timeline: Timeline, notebook: Notebook) ->
   }
 }
 
-spec fn can_be_open(page: Page, timeline: Timeline, notebook: Notebook) -> Bool {
+spec fn can_be_open(
+  page: Page,
+  petition: Petition,
+  timeline: Timeline,
+  notebook: Notebook,
+) -> Bool {
   match page {
     :notebook(reading) => notebook.knows(reading.thing)
       and every effect in reading.trail { notebook.knows(effect) }
     :satchel(row) => row == 0 or row < timeline.displaced().size
-    :verdict => report.is_acceptable(timeline)
+    :verdict => report.is_acceptable(petition, timeline)
     :ripple(_) | :orders | :report | :resignation => true
   }
 }
@@ -209,7 +215,9 @@ pub fn App.obey(edit self, command: Command) {
   // Filing an acceptable report gets a verdict, and nothing else does.
   claim if old @page is not some(:verdict) {
     (@page is some(:verdict))
-      == (command is :act and old @page is some(:report) and report.is_acceptable(old @timeline))
+      == (command is :act
+        and old @page is some(:report)
+        and report.is_acceptable(old @petition, old @timeline))
   }
 
   // No single key ends a patrol that has yet to get its verdict.
@@ -315,7 +323,9 @@ fn App.obey_on_page(edit self, command: Command, page: Page) {
 
   match page {
     :ripple(_) | :orders | :verdict => if command is :act { @page = none }
-    :report => if command is :act and report.is_acceptable(@timeline) { @page = :verdict }
+    :report => if command is :act and report.is_acceptable(@petition, @timeline) {
+      @page = :verdict
+    }
     :resignation => {}
     :satchel(row) => @obey_in_satchel(command, row)
     :notebook(reading) => @obey_in_notebook(command, reading)

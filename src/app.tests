@@ -30,7 +30,7 @@ test "whatever was done first, the job can be finished with the least disruption
   solve(edit app)
   app.obey(:report)
   app.obey(:act)
-  expect app.page == :verdict and report.disrupted(app.timeline).size == report.least_disruption
+  expect app.page == :verdict and report.disrupted(app.timeline).size == Petition.town.least
 }
 
 test "wherever objects have been moved, the job can be finished with the least disruption" (
@@ -39,8 +39,8 @@ test "wherever objects have been moved, the job can be finished with the least d
   var app = player.after(deeds)
   solve(edit app)
   for command in [Command.report, :act] { app.obey(command) }
-  expect app.page == :verdict and model.is_job_done(app.timeline.whereabouts)
-  expect model.disruption(app.timeline.whereabouts) == report.least_disruption
+  expect app.page == :verdict and model.is_job_done(:town, app.timeline.whereabouts)
+  expect model.disruption(app.timeline.whereabouts) == Petition.town.least
 }
 
 test "a patrol moves the objects that the player means to, and history follows the model" (

@@ -2,7 +2,28 @@
 // calls none of the game's rules.
 import ./history { Cause, Whereabouts }
 import ./story { chronicle }
-import ./town { Object, Site, Thing, wishes }
+import ./town { Object, Petition, Site, Thing }
+
+// The petitions as their owner wrote them down.
+table terms(petition: Petition) -> (Str, Int) {
+  :town       => ("the spire, the stone bridge, the free school, the hospital, Nan and Will's wedding", 7)
+  :innkeepers => ("the Goose Fair, the bakery, the coaching trade, the hospital, Nan and Will's wedding", 9)
+  :ringers    => ("the Goose Fair, bell ringing, the bridge tolls, the town clock, the hospital", 10)
+  :chandlers  => ("wax candles, the almshouses, printed cloth, Sam and Bet's wedding, the hospital", 11)
+  :lacemakers => ("the orchard, lacemaking, the bridge tolls, the Saturday dances, the Fuller fortune", 15)
+}
+
+const wish_lists = Petition.all.map(
+  petition => terms(petition).0
+    .split_text(", ")
+    .map(
+      title => Thing.all.first_where(thing => thing.title == title) else panic("it's misspelled")
+    )
+)
+
+pub fn wishes(petition: Petition) -> [Thing] { wish_lists[Int(petition)] }
+
+pub fn least(petition: Petition) -> Int { terms(petition).1 }
 
 pub fn as_found() -> Whereabouts {
   var whereabouts: Whereabouts = [none; Object.all.size]
@@ -27,9 +48,9 @@ pub fn remains(cause: Cause, whereabouts: Whereabouts) -> Bool {
   }
 }
 
-pub fn is_job_done(whereabouts: Whereabouts) -> Bool {
+pub fn is_job_done(petition: Petition, whereabouts: Whereabouts) -> Bool {
   not Object.all.any(object => object.is_contraband and whereabouts[Int(object)] is not none)
-    and wishes.all(wish => survives(wish, whereabouts))
+    and wishes(petition).all(wish => survives(wish, whereabouts))
 }
 
 // Returns the honest things that stand in the first arrangement and not in the second.
@@ -58,7 +79,7 @@ pub fn sites_that_matter(object: Object) -> List<Site> {
 }
 
 // Returns each arrangement that finishes the job, with goods where they matter or in the satchel.
-pub fn finished_jobs() -> List<Whereabouts> {
+pub fn finished_jobs(petition: Petition) -> List<Whereabouts> {
   var arrangements: List<Whereabouts> = [[none; Object.all.size]]
   for object in Object.all.filter(candidate => not candidate.is_contraband) {
     carried = copy arrangements
@@ -71,5 +92,5 @@ pub fn finished_jobs() -> List<Whereabouts> {
     }
   }
 
-  arrangements.filter(is_job_done)
+  arrangements.filter(whereabouts => is_job_done(petition, whereabouts))
 }

@@ -2,7 +2,7 @@
 import ./history { Cause, at_home }
 import ./story { chronicle }
 import ./timeline { Timeline }
-import ./town { Object, Site, Thing, wishes }
+import ./town { Object, Petition, Site, Thing }
 
 pub type Notebook {
   known: Set<Thing>,
@@ -10,7 +10,7 @@ pub type Notebook {
   tried: Set<(Object, Site)> = Set(),  // where the officer has left things
 }
   claim every method { forgets_nothing(old self, self) }
-  claim @known.has(:bicycles) and every wish in wishes { @known.has(wish) }
+  claim @known.has(:bicycles) and every wish in Petition.town.wishes() { @known.has(wish) }
   // Whatever an answer has named is in the notebook.
   claim every thing in @asked {
     every earlier: Thing {
@@ -37,7 +37,7 @@ pub spec fn forgets_nothing(before: Notebook, after: Notebook) -> Bool {
 
 // The briefing names the bicycles and the town's wishes.
 pub fn Notebook.new() -> Notebook {
-  Notebook { known: Set.of(wishes + [Thing.bicycles]), asked: Set() }
+  Notebook { known: Set.of(Petition.town.wishes() + [Thing.bicycles]), asked: Set() }
 }
 
 // Returns the things that the officer has seen or heard of, earliest first.

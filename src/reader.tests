@@ -1,10 +1,10 @@
 // Reads the screen for tests, as a player would.
 import extra/term_ui as ui
 import ./app { App }
-import ./history { Cause, Whereabouts }
+import ./history { Cause }
 import ./model
 import ./story { chronicle }
-import ./town { Object, Site, Thing, wishes }
+import ./town { Object, Site, Thing }
 import ./view
 
 // Returns what the smallest terminal shows.
@@ -39,8 +39,8 @@ pub fn says(lines: [Text], text: Str) -> Bool {
 }
 
 // A thing's title, after the marks that README.md gives it in the model's history.
-pub fn marked(thing: Thing, whereabouts: Whereabouts) -> Text {
-  mark = if not model.survives(thing, whereabouts) {
+pub fn marked(app: App, thing: Thing) -> Text {
+  mark = if not model.survives(thing, app.timeline.whereabouts) {
     "✗"
   } else if thing.due is none {
     "✓"
@@ -48,18 +48,17 @@ pub fn marked(thing: Thing, whereabouts: Whereabouts) -> Text {
     "!"
   }
 
-  "{mark}{if wishes.has(thing) { "♥" } else { " " }} {thing.title}"
+  "{mark}{if model.wishes(app.petition).has(thing) { "♥" } else { " " }} {thing.title}"
 }
 
 // Expects the lines to have just these things, whole, in a column under each era's heading.
-pub fn expect_by_era(lines: [Str], things: [Thing], whereabouts: Whereabouts) {
+pub fn expect_by_era(lines: [Str], things: [Thing], app: App) {
   var shown = 0
   for index, year in [1530, 1640, 1750] {
     column = columns_of(lines, 1 + 26 * index, 27 + 26 * index)
     expect column[0].starts_with("by {year} ")
-    expect column[1..] == things
-      .filter(thing => year - 110 < thing.year <= year)
-      .map(thing => marked(thing, whereabouts))
+    expect column[1..]
+      == things.filter(thing => year - 110 < thing.year <= year).map(thing => marked(app, thing))
     shown += column.size - 1
   }
 
@@ -68,7 +67,7 @@ pub fn expect_by_era(lines: [Str], things: [Thing], whereabouts: Whereabouts) {
 
 // A thing's row in a list, which also says whether it has been asked about.
 pub fn thing_row(app: App, thing: Thing) -> Text {
-  marked(thing, app.timeline.whereabouts) + if app.notebook.has_asked(thing) { "" } else { " ?" }
+  marked(app, thing) + if app.notebook.has_asked(thing) { "" } else { " ?" }
 }
 
 // The rows that NOTES.md gives a workshop: its things by year, and then its objects.
@@ -108,7 +107,7 @@ pub fn expect_account(screen: Str, app: App, thing: Thing) {
   }
 
   expect says(lines, "Out of place: not due") == (thing.due is not none)
-  expect says(lines, "The town has asked to keep this") == wishes.has(thing)
+  expect says(lines, "The town has asked to keep this") == model.wishes(app.petition).has(thing)
 
   is_asked = app.notebook.has_asked(thing)
   var causes = List<Text>()

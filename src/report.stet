@@ -1,10 +1,6 @@
 // Judges a timeline: whether the job is done, and how much it has disrupted the town.
 import ./timeline { Timeline, putting_back_restores }
-import ./town { Object, Thing, wishes }
-
-// The job can't be done with less, as is proved below. report.tests finds this by trying every
-// arrangement.
-pub const least_disruption = 7
+import ./town { Object, Petition, Thing }
 
 pub const contraband: List<Object> = Object.all.filter(object => object.is_contraband)
 
@@ -16,20 +12,21 @@ pub fn seized(timeline: Timeline) -> List<Object> {
   contraband.filter(object => timeline.is_carried(object))
 }
 
-pub fn kept(timeline: Timeline) -> List<Thing> {
+pub fn kept(petition: Petition, timeline: Timeline) -> List<Thing> {
   claim every thing: Thing {
-    result.has(thing) == (wishes.has(thing) and timeline.stands(thing))
+    result.has(thing) == (petition.wishes().has(thing) and timeline.stands(thing))
   }
 
-  wishes.filter(wish => timeline.stands(wish))
+  petition.wishes().filter(wish => timeline.stands(wish))
 }
 
 spec fn is_all_seized(timeline: Timeline) -> Bool {
   every object: Object { not object.is_contraband or timeline.site_of(object) is none }
 }
 
-pub fn is_acceptable(timeline: Timeline) -> Bool {
-  claim result == (is_all_seized(timeline) and every wish in wishes { timeline.stands(wish) })
+pub fn is_acceptable(petition: Petition, timeline: Timeline) -> Bool {
+  claim result
+    == (is_all_seized(timeline) and every wish in petition.wishes() { timeline.stands(wish) })
   claim if result {
     every thing: Thing {
       if thing.is_out_of_place() { not timeline.stands(thing) }
@@ -37,7 +34,7 @@ pub fn is_acceptable(timeline: Timeline) -> Bool {
   }
 
   contraband.all(object => timeline.is_carried(object))
-    and wishes.all(wish => timeline.stands(wish))
+    and petition.wishes().all(wish => timeline.stands(wish))
 }
 
 // The town before the officer came.
@@ -65,9 +62,9 @@ pub fn disrupted(timeline: Timeline) -> List<Thing> {
 }
 
 // This covers honest goods at any site, and not only at those where they matter.
-pub proof fn least_cannot_be_beaten(timeline: Timeline) {
-  require is_acceptable(timeline)
-  claim disrupted(timeline).size >= least_disruption
+pub proof fn least_cannot_be_beaten(petition: Petition, timeline: Timeline) {
+  require is_acceptable(petition, timeline)
+  claim disrupted(timeline).size >= petition.least
 }
 
 pub table Rank | title: Str           | remark: Str {
@@ -76,10 +73,10 @@ pub table Rank | title: Str           | remark: Str {
   heavy        | "Heavy Boots"        | "The town has the look of a searched suitcase."
 }
 
-pub fn rank(disruption: Int) -> Rank {
-  if disruption <= least_disruption {
+pub fn rank(petition: Petition, disruption: Int) -> Rank {
+  if disruption <= petition.least {
     :flawless
-  } else if disruption <= least_disruption + 4 {
+  } else if disruption <= petition.least + 4 {
     :light
   } else {
     :heavy

@@ -26,22 +26,28 @@ fn every_arrangement() -> List<Timeline> {
 }
 
 test "the least disruption can be reached, and can't be beaten" {
-  scores = every_arrangement().filter(is_acceptable).map(timeline => disrupted(timeline).size)
-  expect scores.min() == least_disruption
-  expect Rank.all.all(wanted => scores.any(score => rank(score) == wanted))
+  petition = each(Petition.all)
+  scores = every_arrangement()
+    .filter(timeline => is_acceptable(petition, timeline))
+    .map(timeline => disrupted(timeline).size)
+  expect scores.min() == petition.least
+  if petition is :town {
+    expect Rank.all.all(wanted => scores.any(score => rank(petition, score) == wanted))
+  }
 }
 
 test "the model accepts the same reports, and finds the same least disruption" {
+  petition = each(Petition.all)
   var scores = List<Int>()
   for timeline in every_arrangement() {
-    expect is_acceptable(timeline) == model.is_job_done(timeline.whereabouts)
-    if not is_acceptable(timeline) { continue }
+    expect is_acceptable(petition, timeline) == model.is_job_done(petition, timeline.whereabouts)
+    if not is_acceptable(petition, timeline) { continue }
     score = model.disruption(timeline.whereabouts)
     expect disrupted(timeline).size == score
     scores.push(score)
   }
 
-  expect scores.min() == least_disruption
+  expect scores.min() == model.least(petition)
 }
 
 test "nothing out of place survives the contraband" {
@@ -52,14 +58,14 @@ test "nothing out of place survives the contraband" {
 
 test "the town as it was found is undisrupted, and unacceptable" {
   timeline = Timeline.new()
-  expect disrupted(timeline).is_empty() and not is_acceptable(timeline)
-  expect seized(timeline).is_empty() and kept(timeline) == wishes
+  expect disrupted(timeline).is_empty() and not is_acceptable(each(Petition.all), timeline)
+  expect seized(timeline).is_empty() and kept(:town, timeline) == model.wishes(:town)
 }
 
 test "seizing the contraband isn't enough" {
   timeline = with_contraband_seized()
-  expect seized(timeline).size == 4 and kept(timeline) == [Thing.spire]
-  expect not is_acceptable(timeline)
+  expect seized(timeline).size == 4 and kept(:town, timeline) == [Thing.spire]
+  expect not is_acceptable(each(Petition.all), timeline)
 }
 
 test "disruption counts honest things that are lost or new, and nothing out of place" {
@@ -86,4 +92,8 @@ test "disruption is what the model finds lost or new, with contraband seized or 
   }
 }
 
-expect [7, 8, 11, 12].map(rank) == [Rank.flawless, :light, :light, :heavy]
+test "the best rank needs the petition's least, and the middle one allows four more" {
+  petition = each(Petition.all)
+  ranks = [0, 1, 4, 5].map(extra => rank(petition, model.least(petition) + extra))
+  expect ranks == [Rank.flawless, :light, :light, :heavy]
+}

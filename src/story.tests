@@ -1,5 +1,5 @@
 import ./history { Cause, as_found }
-import ./town { Object, Site, Thing, wishes }
+import ./town { Object, Petition, Site, Thing }
 
 fn stands_after(moves: [(Object, Site?)], thing: Thing) -> Bool {
   var whereabouts = as_found
@@ -47,7 +47,7 @@ test "the school goes with the torch, unless there's another light to read by" {
 test "everything has an entry" { expect chronicle.entries.size == Thing.all.size }
 
 test "the town is found with all that it wants to keep, and all that's out of place" {
-  expect wishes.all(wish => stands_after([], wish))
+  expect Petition.town.wishes().all(wish => stands_after([], wish))
   expect Thing.all.all(thing => not thing.is_out_of_place() or stands_after([], thing))
 }
 
@@ -58,7 +58,7 @@ test "bicycles survive until both the spinner and the skate are gone" {
 
 test "each smuggled object holds up something that the town wants to keep" {
   for object in Object.all.filter(candidate => candidate.is_contraband) {
-    expect wishes.any(wish => not stands_after([(object, none)], wish))
+    expect Petition.town.wishes().any(wish => not stands_after([(object, none)], wish))
   }
 }
 
@@ -126,4 +126,10 @@ test "a description or a story names no other thing that may be missing while it
   for way in entry.ways {
     expect taken_for_granted(way.story, way.causes + [itself]) == []
   }
+}
+
+test "only the Chandlers ask for things that never happened" {
+  petition = each(Petition.all)
+  missing = petition.wishes().filter(wish => not stands_after([], wish))
+  expect missing == if petition is :chandlers { [Thing.candles, :chintz] } else { [] }
 }

@@ -117,8 +117,26 @@ pub table Thing  | year: Int | place: Place | kind: Kind | title: Str         | 
   wedding        | 1749      | :yard        | :marriage  | "Nan and Will's wedding"
 }
 
-// What the town has asked to keep.
-pub const wishes: List<Thing> = [:spire, :bridge, :school, :hospital, :wedding]
+// Each is a puzzle of its own, in the same town. `least` is the least disruption that it can be
+// done with, which report.stet proves and report.tests finds by trying every arrangement.
+pub table Petition | title: Str       | least: Int {
+  town             | "The Town"       | 7
+  innkeepers       | "The Innkeepers" | 9
+  ringers          | "The Ringers"    | 10
+  chandlers        | "The Chandlers"  | 11
+  lacemakers       | "The Lacemakers" | 15
+}
+
+// What has to stand when the report is filed.
+pub fn Petition.wishes(self) -> [Thing; 5] {
+  match self {
+    :town => [:spire, :bridge, :school, :hospital, :wedding]
+    :innkeepers => [:goose_fair, :bakery, :coaching, :hospital, :wedding]
+    :ringers => [:goose_fair, :peal, :tolls, :clock, :hospital]
+    :chandlers => [:candles, :almshouses, :chintz, :baker_marriage, :hospital]
+    :lacemakers => [:orchard, :lace, :tolls, :dances, :fuller_fortune]
+  }
+}
 
 pub fn Thing.is_out_of_place(self) -> Bool { @due is not none }
 
@@ -148,6 +166,6 @@ test "what's out of place isn't due until after the last visit" {
   expect Thing.all.all(thing => thing.due is none or thing.due is some(year) and year > 1750)
 }
 
-test "the town only asks to keep honest things" {
-  expect not wishes.any(wish => wish.is_out_of_place())
+test "a petition only asks for honest things" {
+  expect not each(Petition.all).wishes().any(wish => wish.is_out_of_place())
 }

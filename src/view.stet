@@ -11,7 +11,7 @@ import ./screens/office
 import ./screens/outdoors
 import ./screens/paint
 import ./screens/satchel
-import ./town { Era, wishes }
+import ./town { Era }
 
 const beat_length = 200ms
 
@@ -53,7 +53,7 @@ fn page(app: App, beat: Int) -> Frame {
       :ripple(ripple) => changes.draw_ripple(edit frame, app, ripple)
       :notebook(reading) => casebook.draw(edit frame, app, reading)
       :satchel(row) => satchel.draw(edit frame, app, row)
-      :orders => office.draw_orders(edit frame)
+      :orders => office.draw_orders(edit frame, app.petition)
       :report => office.draw_report(edit frame, app)
       :verdict => office.draw_verdict(edit frame, app)
       :resignation => office.draw_resignation(edit frame)
@@ -79,7 +79,8 @@ fn draw_header(edit frame: Frame, app: App) {
   }
 
   seized = report.seized(app.timeline).size
-  kept = report.kept(app.timeline).size
+  wishes = app.petition.wishes()
+  kept = report.kept(app.petition, app.timeline).size
   frame.put_row(43, 0, [
     paint.run(
       "Seized {seized}/{report.contraband.size}  ",

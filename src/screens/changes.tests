@@ -12,7 +12,7 @@ fn expect_changes(before: App, after: App, heading: Str) {
   lines = screen.lines()
   expect lines[2] == " {heading}"
   expect screen.contains("Nothing changes.") == changed.is_empty()
-  if not changed.is_empty() { expect_by_era(lines[4..23], changed, now) }
+  if not changed.is_empty() { expect_by_era(lines[4..23], changed, after) }
 }
 
 test "taking and leaving an object shows all that came or went, in any history" (
@@ -48,5 +48,5 @@ test "the page would fit if everything after 1420 changed at once" {
     things,
   })
 
-  expect_by_era(frame.text().lines()[4..23], things, model.as_found())
+  expect_by_era(frame.text().lines()[4..23], things, App.new())
 }

@@ -5,12 +5,12 @@ import /src/history { Cause }
 import /src/notebook
 import /src/story { chronicle }
 import /src/story/objects
-import /src/town { Object, Site, Thing, wishes }
+import /src/town { Object, Site, Thing }
 import ./paint { Paragraph, run }
 
 // Returns a thing's title, after a mark that says whether it stands and whether it belongs.
 pub fn label(app: App, thing: Thing) -> Paragraph {
-  wish = run(if wishes.has(thing) { "♥" } else { " " }, paint.bad)
+  wish = run(if app.petition.wishes().has(thing) { "♥" } else { " " }, paint.bad)
   if not app.timeline.stands(thing) {
     [run("✗", paint.bad), wish, run(" {thing.title}", paint.faint)]
   } else if thing.is_out_of_place() {
@@ -80,7 +80,7 @@ pub fn describe(app: App, thing: Thing) -> List<Paragraph> {
     lines.push([run("Out of place: not due until {year}.", paint.odd)])
   }
 
-  if wishes.has(thing) {
+  if app.petition.wishes().has(thing) {
     lines.push([run("♥ The town has asked to keep this.", paint.bad)])
   }
 

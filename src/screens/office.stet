@@ -2,7 +2,7 @@
 import extra/tui { Frame }
 import /src/app { App }
 import /src/report
-import /src/town { Object, wishes }
+import /src/town { Object, Petition }
 import ./changes
 import ./dossier
 import ./paint { Paragraph, run }
@@ -11,7 +11,7 @@ const margin = 4
 const text_columns = paint.columns - 2 * margin
 const disruption_top = 9
 
-pub fn draw_orders(edit frame: Frame) {
+pub fn draw_orders(edit frame: Frame, petition: Petition) {
   paint.centered(
     edit frame,
     paint.columns / 2,
@@ -43,7 +43,7 @@ pub fn draw_orders(edit frame: Frame) {
         + "missed where they were, so tread lightly.",
     ),
     [],
-    [run("♥ ", paint.bad), run("The town asks to keep {dossier.listed(wishes)}.")],
+    [run("♥ ", paint.bad), run("The town asks to keep {dossier.listed(petition.wishes())}.")],
     [],
     keys("arrows", "or hjkl walk, Shift strides", "1-4", "change era"),
     keys("Enter", "inspect, ask, take or leave", "Esc", "go back"),
@@ -67,18 +67,18 @@ pub fn draw_report(edit frame: Frame, app: App) {
   frame.put(1, 1, "Contraband", paint.strong)
   for row, object in report.contraband { frame.put_row(1, 2 + row, contraband_line(app, object)) }
   frame.put(53, 1, "The town asks to keep", paint.strong)
-  for row, wish in wishes { frame.put_row(53, 2 + row, dossier.label(app, wish)) }
+  for row, wish in app.petition.wishes() { frame.put_row(53, 2 + row, dossier.label(app, wish)) }
 
   disrupted = report.disrupted(app.timeline)
   frame.put_row(1, disruption_top - 1, [
     run("Disruption {disrupted.size}", paint.strong),
     run(
-      "  Honest things lost ✗ or new ✓. The job can be done with {report.least_disruption}.",
+      "  Honest things lost ✗ or new ✓. The job can be done with {app.petition.least}.",
       paint.faint,
     ),
   ])
   changes.draw_by_era(edit frame, app, disruption_top, disrupted)
-  if report.is_acceptable(app.timeline) {
+  if report.is_acceptable(app.petition, app.timeline) {
     paint.key_help(edit frame, [("Enter", "file the report"), ("Esc", "close")])
   } else {
     paint.key_help(edit frame, [
@@ -102,7 +102,7 @@ fn contraband_line(app: App, object: Object) -> Paragraph {
 
 pub fn draw_verdict(edit frame: Frame, app: App) {
   disrupted = report.disrupted(app.timeline)
-  rank = report.rank(disrupted.size)
+  rank = report.rank(app.petition, disrupted.size)
   border = "═".repeat(rank.title.size + 4)
   for row, line in ["╔{border}╗", "║  {rank.title.upper_ascii()}  ║", "╚{border}╝"] {
     paint.centered(edit frame, paint.columns / 2, 2 + row, line, paint.good)
@@ -123,7 +123,7 @@ pub fn draw_verdict(edit frame: Frame, app: App) {
     [run("It believes that it has always had {dossier.listed(gained)}.")],
     [],
     order(
-      "Disruption {disrupted.size}, where the least possible is {report.least_disruption}. ",
+      "Disruption {disrupted.size}, where the least possible is {app.petition.least}. ",
       rank.remark,
     ),
   ])

@@ -10,6 +10,7 @@ fn expect_report(app: App) {
   lines = screen.lines()
   smuggled = Object.all.filter(object => object.is_contraband)
   seized = smuggled.count(object => whereabouts[Int(object)] is none)
+  wishes = model.wishes(app.petition)
   kept = wishes.count(wish => model.survives(wish, whereabouts))
   disruption = model.disruption(whereabouts)
   expect lines[0].ends_with(" Seized {seized}/4  Kept {kept}/5  Disruption {disruption}")
@@ -23,12 +24,12 @@ fn expect_report(app: App) {
       "? not traced yet"
     })
 
-  expect columns_of(lines[2..8], 53, 80) == wishes.map(wish => marked(wish, whereabouts))
+  expect columns_of(lines[2..8], 53, 80) == wishes.map(wish => marked(app, wish))
 
   expect lines[8].starts_with(" Disruption {disruption} ") and lines[8].ends_with("done with 7.")
   things = (model.lost(whereabouts) + model.gained(whereabouts)).sorted_by(thing => Int(thing))
-  expect_by_era(lines[9..23], things, whereabouts)
-  expect lines[23].contains("file the report") == model.is_job_done(whereabouts)
+  expect_by_era(lines[9..23], things, app)
+  expect lines[23].contains("file the report") == model.is_job_done(app.petition, whereabouts)
 }
 
 test "the header and the report agree with history, and fit" (deeds: List<Deed>) {
@@ -45,7 +46,7 @@ test "the report would fit if every honest thing after 1420 were disrupted" {
   things = Thing.all.filter(thing => thing.year > 1420 and not thing.is_out_of_place())
   var frame = Frame.new((paint.columns, paint.rows))
   changes.draw_by_era(edit frame, App.new(), disruption_top, things)
-  expect_by_era(frame.text().lines()[disruption_top..23], things, model.as_found())
+  expect_by_era(frame.text().lines()[disruption_top..23], things, App.new())
 }
 
 fn expect_verdict(app: App) {
@@ -70,7 +71,7 @@ fn expect_verdict(app: App) {
 test "every way to finish the job gets a report and a verdict that are right, and fit" {
   var carrying = App.new()
   for object in Object.all { player.fetch(edit carrying, object) }
-  for whereabouts in model.finished_jobs() {
+  for whereabouts in model.finished_jobs(:town) {
     var app = copy carrying
     for object in Object.all {
       if whereabouts[Int(object)] is some(site) { player.leave(edit app, object, site) }
