@@ -1,5 +1,6 @@
 // The state of a game, and what each of the player's commands does to it.
 import ./notebook { Notebook, forgets_nothing, is_in_sight }
+import ./patrol { Patrol }
 import ./report
 import ./street { Direction, Spot }
 import ./timeline { Timeline, is_same_through, may_be_left }
@@ -16,6 +17,7 @@ pub type Command =
   | follow(cause: Size)
   | report
   | orders
+  | petitions
   | yes
   | quit
 
@@ -40,14 +42,19 @@ pub type Page =
   | orders
   | report
   | verdict
+  | petitions(chosen: Petition)
   | resignation
 
+// The timeline, the era and the spot are the patrol for the petition in hand. `waiting` has the
+// others that have been begun, and `best` the least disruption filed, in the order of `Petition`.
 pub type App {
   pub readonly petition: Petition = :town,
-  pub readonly timeline: Timeline = Timeline.new(),
+  pub readonly timeline: Timeline,
+  pub readonly era: Era,
+  pub readonly spot: Spot,
+  pub readonly waiting: [Patrol?; Petition.all.size] = [none; Petition.all.size],
+  pub readonly best: [Int?; Petition.all.size] = [none; Petition.all.size],
   pub readonly notebook: Notebook = Notebook.new(),
-  pub readonly era: Era = :georgian,
-  pub readonly spot: Spot = street.door(:yard),
   pub readonly visit: Visit? = none,
   pub readonly page: Page? = :orders,
   pub readonly has_quit: Bool = false,
@@ -61,6 +68,19 @@ pub type App {
   // Contraband can't be seized until it has been traced.
   claim every object: Object {
     if @timeline.is_carried(object) { is_in_sight(object, @notebook) }
+  }
+  claim every petition: Petition, object: Object {
+    if @waiting[Int(petition)] is some(patrol) and patrol.timeline.is_carried(object) {
+      is_in_sight(object, @notebook)
+    }
+  }
+  claim @waiting[Int(@petition)] is none
+  claim every wish in @petition.wishes() { @notebook.knows(wish) }
+  // Nothing but The Town is played until its report has been filed.
+  claim if @best[Int(Petition.town)] is none {
+    @petition is :town and every petition: Petition {
+      @waiting[Int(petition)] is none and @best[Int(petition)] is none
+    }
   }
 
 spec fn is_listed(item: Item, site: Site, timeline: Timeline, notebook: Notebook) -> Bool {
@@ -88,7 +108,7 @@ spec fn can_be_open(
       and every effect in reading.trail { notebook.knows(effect) }
     :satchel(row) => row == 0 or row < timeline.displaced().size
     :verdict => report.is_acceptable(petition, timeline)
-    :ripple(_) | :orders | :report | :resignation => true
+    :ripple(_) | :orders | :report | :petitions(_) | :resignation => true
   }
 }
 
@@ -99,7 +119,23 @@ pub fn App.new() -> App {
     result.notebook.can_name(object, site) == (site == object.home())
   }
 
-  App {}
+  Patrol { timeline, era, spot } = Patrol.new()
+  App { timeline, era, spot }
+}
+
+// Returns a petition's patrol as it was left, or as it will begin.
+pub fn App.patrol(self, petition: Petition) -> Patrol {
+  if petition == @petition {
+    return Patrol { timeline: @timeline, era: @era, spot: @spot }
+  }
+
+  @waiting[Int(petition)] else Patrol.new()
+}
+
+pub fn App.best_filed(self, petition: Petition) -> Int? { @best[Int(petition)] }
+
+pub fn App.is_open(self, petition: Petition) -> Bool {
+  petition is :town or @best_filed(:town) is not none
 }
 
 pub fn App.site(self) -> Site? { Site { place: try @spot.place(), era: @era } }
@@ -179,9 +215,55 @@ spec fn leaves(app: App, command: Command, object: Object) -> Bool {
     and may_be_left(object, visit.site)
 }
 
+// Enter, on the row of a petition that's open and isn't in hand.
+spec fn takes_up(app: App, command: Command, petition: Petition) -> Bool {
+  command is :act
+    and app.page == Page.petitions(petition)
+    and petition != app.petition
+    and (petition is :town or app.best[Int(Petition.town)] is not none)
+}
+
+// Whether the command leaves the officer on the same patrol.
+spec fn carries_on(app: App, command: Command) -> Bool {
+  every petition: Petition { not takes_up(app, command, petition) }
+}
+
+// Enter, on a report that's acceptable.
+spec fn files(app: App, command: Command) -> Bool {
+  command is :act and app.page is some(:report) and report.is_acceptable(app.petition, app.timeline)
+}
+
 pub fn App.obey(edit self, command: Command) {
   claim never panics
   claim terminates
+
+  // Taking up a petition shows its orders, and its patrol just as that was left.
+  claim if carries_on(old self, command) {
+    @petition == old @petition
+  } else {
+    takes_up(old self, command, @petition)
+      and @page is some(:orders)
+      and @patrol(@petition) == (old self).patrol(@petition)
+  }
+
+  // Nothing happens to a patrol while it isn't in hand, or as it's put down.
+  claim every petition: Petition {
+    if petition != @petition { @patrol(petition) == (old self).patrol(petition) }
+  }
+
+  // Only filing changes a best report, and only for the better.
+  claim every petition: Petition {
+    (was, filed) = ((old self).best_filed(petition), report.disrupted(old @timeline).size)
+    if files(old self, command) and petition == old @petition {
+      @best_filed(petition) == min(was else filed, filed)
+    } else {
+      @best_filed(petition) == was
+    }
+  }
+
+  claim every petition: Petition {
+    if (old self).is_open(petition) { @is_open(petition) }
+  }
 
   // Only taking or leaving moves an object, and only between the satchel and where the officer is.
   claim every object: Object {
@@ -191,18 +273,21 @@ pub fn App.obey(edit self, command: Command) {
     } else if leaves(old self, command, object) {
       now is some(site) and site == old @site()
     } else {
-      now == was
+      now == was or not carries_on(old self, command)
     }
   }
 
   claim if @timeline.whereabouts == old @timeline.whereabouts { @timeline == old @timeline }
 
   // Nothing changes in the year that the officer is standing in, or before it.
-  claim is_same_through(old @era.year, @timeline.history, old @timeline.history)
+  claim if carries_on(old self, command) {
+    is_same_through(old @era.year, @timeline.history, old @timeline.history)
+  }
 
   // A move opens the page of changes, which has all that came or went and nothing else.
   claim every object: Object {
-    if @timeline.site_of(object) != (old @timeline).site_of(object) {
+    if carries_on(old self, command)
+        and @timeline.site_of(object) != (old @timeline).site_of(object) {
       @page is some(:ripple(ripple))
         and ripple.object == object
         and ripple.site == old @site()
@@ -213,12 +298,7 @@ pub fn App.obey(edit self, command: Command) {
   }
 
   // Filing an acceptable report gets a verdict, and nothing else does.
-  claim if old @page is not some(:verdict) {
-    (@page is some(:verdict))
-      == (command is :act
-        and old @page is some(:report)
-        and report.is_acceptable(old @petition, old @timeline))
-  }
+  claim if old @page is not some(:verdict) { (@page is some(:verdict)) == files(old self, command) }
 
   // No single key ends a patrol that has yet to get its verdict.
   claim @has_quit
@@ -253,9 +333,9 @@ pub fn App.obey(edit self, command: Command) {
       }
   }
 
-  // The officer stays in a workshop and its era until told to go back or to travel.
+  // The officer stays in a workshop and its era until told to go back, travel or change patrols.
   claim if old @visit is some(visit) and @visit?.site != visit.site {
-    old @page is none and command is :back | :travel(_)
+    old @page is none and command is :back | :travel(_) or not carries_on(old self, command)
   }
 
   // What's chosen stays so until the officer steps through the list, goes away or takes it.
@@ -272,12 +352,13 @@ pub fn App.obey(edit self, command: Command) {
     // The key that opens a page also closes it.
     (:satchel, some(:satchel(_))) | (:notebook, some(:notebook(_))) => @page = none
     (:report, some(:report)) | (:orders, some(:orders)) => @page = none
-    (:back, some(_)) => @page = none
+    (:petitions, some(:petitions(_))) | (:back, some(_)) => @page = none
     (:quit, _) => @page = :resignation
     (:satchel, _) => @page = :satchel(0)
     (:notebook, _) => @page = :notebook(Reading { thing: @thing_in_view() })
     (:report, _) => @page = :report
     (:orders, _) => @page = :orders
+    (:petitions, _) => @page = :petitions(@petition)
     (_, some(page)) => @obey_on_page(command, page)
     (_, none) => if @visit is some(visit) {
       @obey_indoors(command, visit)
@@ -323,13 +404,41 @@ fn App.obey_on_page(edit self, command: Command, page: Page) {
 
   match page {
     :ripple(_) | :orders | :verdict => if command is :act { @page = none }
-    :report => if command is :act and report.is_acceptable(@petition, @timeline) {
-      @page = :verdict
-    }
+    :report => if command is :act and report.is_acceptable(@petition, @timeline) { @file_report() }
+    :petitions(chosen) => @obey_in_petitions(command, chosen)
     :resignation => {}
     :satchel(row) => @obey_in_satchel(command, row)
     :notebook(reading) => @obey_in_notebook(command, reading)
   }
+}
+
+fn App.file_report(edit self) {
+  proved require report.is_acceptable(@petition, @timeline)
+
+  disruption = report.disrupted(@timeline).size
+  @best[Int(@petition)] = min(@best_filed(@petition) else disruption, disruption)
+  @page = :verdict
+}
+
+fn App.obey_in_petitions(edit self, command: Command, chosen: Petition) {
+  match command {
+    :step(direction) =>
+      @page = :petitions(Petition.all[next_row(Int(chosen), direction, Petition.all.size)])
+    :act => if @is_open(chosen) { @take_up(chosen) }
+    else => {}
+  }
+}
+
+fn App.take_up(edit self, petition: Petition) {
+  proved require @is_open(petition)
+
+  @page = :orders
+  if petition == @petition { return }
+  (current, next) = (@patrol(@petition), @patrol(petition))
+  @waiting[Int(@petition)] = current
+  @waiting[Int(petition)] = none
+  (@petition, @timeline, @era, @spot, @visit) = (petition, next.timeline, next.era, next.spot, none)
+  @notebook.note(petition.wishes())
 }
 
 fn App.obey_in_satchel(edit self, command: Command, row: Size) {

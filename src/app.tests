@@ -99,7 +99,7 @@ test "a page is closed by the key that opened it, or by Esc, and leaves all as i
 ) {
   var app = player.after(deeds)
   if app.page is not none { app.obey(:back) }
-  for opening in [Command.satchel, :notebook, :report, :orders] {
+  for opening in [Command.satchel, :notebook, :report, :orders, :petitions] {
     for closing in [opening, :back] {
       var browsing = copy app
       browsing.obey(opening)
@@ -115,4 +115,58 @@ test "the patrol goes on after a verdict" {
   solve(edit app)
   for command in [Command.report, :act, each(Command.act, Command.back)] { app.obey(command) }
   expect app.page is none and not app.has_quit
+}
+
+test "each petition can be finished with its least disruption, whatever was done in it first" (
+  petition: Petition,
+  deeds: List<Deed>,
+) {
+  var app = player.starting(petition)
+  for deed in deeds { player.carry_out(edit app, deed) }
+  player.take_up(edit app, petition)
+  player.finish_with(edit app, player.best_loans(petition))
+  expect app.page == :verdict and app.best_filed(petition) == model.least(petition)
+}
+
+test "each petition's town, place and era are as they were left, whatever is done in the others" (
+  turns: List<(Petition, Deed)>,
+) {
+  var app = player.starting(:ringers), left = Map.of_pairs([(Petition.town, app.patrol(:town))])
+  for (petition, deed) in turns {
+    player.take_up(edit app, petition)
+    expect app.petition == petition and app.page == :orders
+    if left.get(petition) is some(patrol) {
+      expect app.timeline == patrol.timeline and app.era == patrol.era and app.spot == patrol.spot
+    } else {
+      expect app.timeline.whereabouts == model.as_found()
+      expect app.era.year == 1750 and app.spot == street.door(:yard) and app.visit is none
+    }
+
+    player.carry_out(edit app, deed)
+    left[petition] = Patrol { timeline: app.timeline, era: app.era, spot: app.spot }
+  }
+}
+
+test "taking up a petition adds just its wishes to the notebook, unasked" {
+  petition = each(Petition.all)
+  var app = App.new()
+  player.finish_with(edit app, player.best_loans(:town))
+  before = app.notebook
+  player.take_up(edit app, petition)
+  for thing in Thing.all {
+    expect app.notebook.knows(thing) == (before.knows(thing) or model.wishes(petition).has(thing))
+    expect app.notebook.has_asked(thing) == before.has_asked(thing)
+  }
+
+  expect app.notebook.can_name(:grease, Site { place: :mill, era: :medieval })
+}
+
+test "taking up the petition in hand only shows its orders" {
+  var app = App.new()
+  player.ask(edit app, :bicycles)
+  before = app
+  for command in [Command.petitions, :act] { app.obey(command) }
+  expect app.page == :orders
+  app.obey(:act)
+  expect app == before
 }

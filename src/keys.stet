@@ -26,6 +26,7 @@ pub table command(key: Key, mods: Mods) -> Command? {
   :char('e')            | :plain           => :follow(4)
   :char('f')            | :plain           => :follow(5)
   :char('r')            | :plain           => :report
+  :char('p')            | :plain           => :petitions
   :char('?')            | :plain           => :orders
   :char('y')            | :plain           => :yes
   :char('q')            | :plain           => :quit

@@ -32,6 +32,7 @@ const typed: List<(Char, Command)> = [
   ('n', :notebook),
   ('s', :satchel),
   ('r', :report),
+  ('p', :petitions),
   ('?', :orders),
   ('q', :quit),
   ('y', :yes),

@@ -1,8 +1,8 @@
 // A player for tests, who does everything by the game's own commands.
-import ./app { App, Command, Item }
+import ./app { App, Command, Item, Page }
 import ./model
 import ./street { Direction }
-import ./town { Object, Site, Thing }
+import ./town { Era, Object, Petition, Place, Site, Thing }
 
 pub fn go_into(edit app: App, site: Site) {
   for _ in 0..2 { app.obey(:back) }
@@ -58,6 +58,72 @@ pub fn leave(edit app: App, object: Object, site: Site) {
   go_into(edit app, site)
   app.obey(:satchel)
   choose(edit app, app.timeline.displaced().find(object))
+}
+
+// Opens the list of petitions, with this one chosen.
+pub fn choose_petition(edit app: App, petition: Petition) {
+  for command in [Command.back, :back, :petitions] { app.obey(command) }
+  while app.page != Page.petitions(petition) { app.obey(:step(:south)) }
+}
+
+// If the petition is locked, the officer is left looking at the list.
+pub fn take_up(edit app: App, petition: Petition) {
+  choose_petition(edit app, petition)
+  app.obey(:act)
+}
+
+pub type Loan = (Object, Place, Era)
+
+pub const usual_three: List<Loan> = [
+  (:sketchbook, :yard, :medieval),
+  (:flask, :garden, :tudor),
+  (:fiddle, :inn, :stuart),
+]
+
+// Returns the loans that meet a petition with the least disruption.
+pub fn best_loans(petition: Petition) -> List<Loan> {
+  (coach, sapling): (Loan, Loan) = ((:toy_coach, :yard, :tudor), (:sapling, :loft, :stuart))
+  (bell, grease): (Loan, Loan) = ((:handbell, :mill, :medieval), (:grease, :mill, :medieval))
+  match petition {
+    :town => usual_three + [grease, coach, sapling]
+    :innkeepers => usual_three + [bell, coach, sapling]
+    :ringers => usual_three + [coach, sapling]
+    :chandlers => usual_three + [bell, (:bees, :chapel, :medieval), (:block, :loft, :stuart)]
+    :lacemakers => [usual_three[0], grease, (:flask, :loft, :tudor), coach, usual_three[2], sapling]
+  }
+}
+
+pub fn lend(edit app: App, loans: [Loan]) {
+  for (object, place, era) in loans { carry_out(edit app, :dump(object, Site { place, era })) }
+}
+
+pub fn file_report(edit app: App) {
+  for command in [Command.back, :report, :act] { app.obey(command) }
+}
+
+// Seizes all the contraband, has just these goods away from home, and files the report.
+pub fn finish_with(edit app: App, loans: [Loan]) {
+  for object in Object.all {
+    if object.is_contraband {
+      fetch(edit app, object)
+    } else if app.timeline.site_of(object) != object.home() {
+      carry_out(edit app, :dump(object, object.home()))
+    }
+  }
+
+  lend(edit app, loans)
+  file_report(edit app)
+}
+
+// Returns a game in which this petition has just been taken up, at its orders.
+pub fn starting(petition: Petition) -> App {
+  var app = App.new()
+  if petition is not :town {
+    finish_with(edit app, best_loans(:town))
+    take_up(edit app, petition)
+  }
+
+  app
 }
 
 // Asks about everything in the notebook, until no answer brings up anything new.

@@ -10,6 +10,7 @@ import ./screens/indoors
 import ./screens/office
 import ./screens/outdoors
 import ./screens/paint
+import ./screens/petitions
 import ./screens/satchel
 import ./town { Era }
 
@@ -56,6 +57,7 @@ fn page(app: App, beat: Int) -> Frame {
       :orders => office.draw_orders(edit frame, app.petition)
       :report => office.draw_report(edit frame, app)
       :verdict => office.draw_verdict(edit frame, app)
+      :petitions(chosen) => petitions.draw(edit frame, app, chosen)
       :resignation => office.draw_resignation(edit frame)
     }
   } else if app.visit is some(visit) {

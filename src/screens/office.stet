@@ -47,7 +47,7 @@ pub fn draw_orders(edit frame: Frame, petition: Petition) {
     [],
     keys("arrows", "or hjkl walk, Shift strides", "1-4", "change era"),
     keys("Enter", "inspect, ask, take or leave", "Esc", "go back"),
-    keys("n s r", "notebook, satchel, report", "? q", "these orders, quit"),
+    keys("n s r p", "notebook, satchel, report, petitions", "? q", "these orders, quit"),
   ])
   paint.key_help(edit frame, [("Enter", "patrol")])
 }
@@ -57,7 +57,7 @@ fn order(lead: Str, rest: Str) -> Paragraph { [run(lead, paint.strong), run(rest
 fn keys(first: Str, first_use: Str, second: Str, second_use: Str) -> Paragraph {
   [
     run(first.pad_end(8), paint.key),
-    run(first_use.pad_end(32)),
+    run(first_use.pad_end(39)),
     run(second.pad_end(5), paint.key),
     run(second_use),
   ]

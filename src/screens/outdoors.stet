@@ -29,13 +29,16 @@ pub fn draw(edit frame: Frame, app: App, beat: Int) {
   (column, row) = scene.position(app.spot)
   frame.put(column - 1, row, " @ ", Style { ..paint.key, reverse: true })
   draw_caption(edit frame, app)
+  paint.key_help(
+    edit frame,
+    [("arrows", "walk"), ("Enter", "inspect"), ("1-4", "era")],
+    paint.rows - 2,
+  )
   paint.key_help(edit frame, [
-    ("arrows", "walk"),
-    ("Enter", "inspect"),
-    ("1-4", "era"),
     ("s", "satchel"),
     ("n", "notebook"),
     ("r", "report"),
+    ("p", "petitions"),
     ("?", "help"),
   ])
 }

@@ -9,8 +9,8 @@ fn expect_caption(edit app: App, site: Site) {
   lines = screen_of(app).lines()
   expect lines[18].starts_with(" {site.place.title}, {site.era.year} · ")
   rows = rows_at(app, site)
-  expect columns_of(lines[19..23], 1, 31) + columns_of(lines[19..23], 31, 61) == rows.first_items(6)
-  expect columns_of(lines[19..23], 61, 80).join("")
+  expect columns_of(lines[19..22], 1, 31) + columns_of(lines[19..22], 31, 61) == rows.first_items(6)
+  expect columns_of(lines[19..22], 61, 80).join("")
     == if rows.size > 6 { "and {rows.size - 6} more inside" } else { "" }
 }
 
@@ -51,4 +51,11 @@ test "a place is marked just if it has traced contraband, or something to ask ab
       expect screen.contains(" {place.title} ?") == (has_lead and not has_contraband)
     }
   }
+}
+
+test "the street's key help fits, and mentions p" {
+  expect screen_of(player.after([:press(:back)])).lines()[22..] == [
+    " arrows walk  Enter inspect  1-4 era",
+    " s satchel  n notebook  r report  p petitions  ? help",
+  ]
 }

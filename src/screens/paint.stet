@@ -30,10 +30,10 @@ pub fn centered(edit frame: Frame, middle: Int, row: Int, text: Str, style: Styl
   frame.put(middle - text.char_count() / 2, row, text, style)
 }
 
-// Lists keys along the bottom row, each with what it does.
-pub fn key_help(edit frame: Frame, keys: [(Str, Str)]) {
+// Lists keys along a row, each with what it does.
+pub fn key_help(edit frame: Frame, keys: [(Str, Str)], row: Int = rows - 1) {
   runs = keys.flat_map(((name, action)) => [run(name, key), run(" {action}  ", faint)])
-  frame.put_row(1, rows - 1, runs)
+  frame.put_row(1, row, runs)
 }
 
 // Says what Enter will do.

@@ -1,0 +1,14 @@
+// What each petition has to itself: its town, and the officer's place and era there.
+import ./street { Spot }
+import ./timeline { Timeline }
+import ./town { Era, Object }
+
+pub data Patrol { timeline: Timeline, era: Era, spot: Spot } where spot.is_walkable()
+
+// A patrol begins at the Wheelyard in 1750, in the town as it was found.
+pub fn Patrol.new() -> Patrol {
+  claim every object: Object { result.timeline.site_of(object) == object.home() }
+  claim result.era.year == 1750 and result.spot.place() is some(:yard)
+
+  Patrol { timeline: Timeline.new(), era: :georgian, spot: street.door(:yard) }
+}
