@@ -31,7 +31,7 @@ pub fn columns_of(lines: [Str], left: Size, right: Size) -> List<Text> {
 pub fn list_on(screen: Str) -> List<Text> { columns_of(screen.lines()[11..23], 0, 29) }
 
 // The lines on the right side, beginning with the heading.
-pub fn detail_on(screen: Str) -> List<Text> { columns_of(screen.lines()[2..23], 32, 80) }
+pub fn detail_on(screen: Str) -> List<Text> { columns_of(screen.lines()[1..23], 32, 80) }
 
 // Whether the lines have this text, however it's wrapped.
 pub fn says(lines: [Text], text: Str) -> Bool {
@@ -107,7 +107,16 @@ pub fn expect_account(screen: Str, app: App, thing: Thing) {
   }
 
   expect says(lines, "Out of place: not due") == (thing.due is not none)
-  expect says(lines, "The town has asked to keep this") == model.wishes(app.petition).has(thing)
+  is_wish = model.wishes(app.petition).has(thing)
+  is_old = model.survives(thing, model.as_found())
+  asked = if app.petition is :town {
+    "The town has asked"
+  } else {
+    "{app.petition.title} have asked"
+  }
+
+  expect says(lines, "♥") == is_wish and says(lines, "asked to keep") == (is_wish and is_old)
+  expect says(lines, "{asked} {if is_old { "to keep" } else { "for" }} this") == is_wish
 
   is_asked = app.notebook.has_asked(thing)
   var causes = List<Text>()

@@ -40,6 +40,9 @@ pub fn is_acceptable(petition: Petition, timeline: Timeline) -> Bool {
 // The town before the officer came.
 const untouched = Timeline.new()
 
+// A wish that didn't stand then is something to bring about, and not to keep.
+pub fn stood_as_found(thing: Thing) -> Bool { untouched.stands(thing) }
+
 spec fn is_disrupted(thing: Thing, timeline: Timeline) -> Bool {
   thing.due is none and timeline.history[Int(thing)] != untouched.history[Int(thing)]
 }

@@ -3,10 +3,10 @@ import /src/notebook
 import /src/player { Deed }
 import /src/reader { detail_on, expect_account, expect_effects, expect_list, screen_of, thing_row }
 import /src/story { chronicle }
-import /src/town { Era, Object, Place, Site }
+import /src/town { Era, Object, Petition, Place, Site }
 
-fn well_informed() -> App {
-  var app = App.new()
+fn well_informed(petition: Petition) -> App {
+  var app = player.starting(petition)
   for era in Era.all {
     for place in Place.all { player.go_into(edit app, Site { place, era }) }
   }
@@ -16,7 +16,7 @@ fn well_informed() -> App {
 }
 
 test "asking around brings up everything in the chronicle" {
-  expect well_informed().notebook.things() == Thing.all
+  expect well_informed(:town).notebook.things() == Thing.all
 }
 
 test "every cause has a key to follow it by" {
@@ -24,8 +24,8 @@ test "every cause has a key to follow it by" {
 }
 
 // The notebook's account is longer than the workshop's, so this covers both.
-test "every account fits on the screen" (moves: List<(Object, Place)>) {
-  var app = well_informed()
+test "every account fits on the screen" (petition: Petition, moves: List<(Object, Place)>) {
+  var app = well_informed(petition)
   for (object, place) in moves {
     if not app.timeline.is_carried(object) { player.pick_up(edit app, object) }
     player.leave(edit app, object, Site { place, era: object.era })
@@ -46,7 +46,8 @@ fn growth(is_first_shown: Bool, first: Str, second: Str) -> Int {
 
 // Several accounts have no row to spare, and only in histories that are seldom drawn.
 test "every account would fit if all its longest words were shown at once" {
-  app = well_informed()
+  app = well_informed(each(Petition.all))
+  var too_long = List<Thing>()
   for entry in chronicle.entries {
     var rows = paint.wrapped(account(app, entry.thing), paint.detail_columns).size
     rows += growth(app.timeline.stands(entry.thing), entry.look, entry.absence)
@@ -55,8 +56,10 @@ test "every account would fit if all its longest words were shown at once" {
       rows += growth(is_complete, "“{way.story}”", "“{way.hint}”")
     }
 
-    expect rows <= paint.detail_rows
+    if rows > paint.detail_rows { too_long.push(entry.thing) }
   }
+
+  expect too_long == []
 }
 
 // Expects each letter to open the cause that it's drawn beside, and Left to come back.
@@ -77,10 +80,11 @@ fn expect_letters(screen: Str, app: App) {
 }
 
 test "each page of the notebook agrees with history, and its letters follow its causes" (
+  petition: Petition,
   deeds: List<Deed>,
   is_informed: Bool,
 ) {
-  var app = if is_informed { well_informed() } else { App.new() }
+  var app = if is_informed { well_informed(petition) } else { player.starting(petition) }
   for deed in deeds { player.carry_out(edit app, deed) }
   for command in [Command.back, :back, :notebook] { app.obey(command) }
 
@@ -96,4 +100,23 @@ test "each page of the notebook agrees with history, and its letters follow its 
     expect_letters(screen, app)
     player.step_down(edit app)
   }
+}
+
+test "the Chandlers begin with two wishes that never happened, in the notebook" {
+  var app = player.starting(:chandlers)
+  expect screen_of(app).contains("Kept 3/5")
+  app.obey(:notebook)
+  wish = each(Thing.candles, Thing.chintz)
+  while app.page is some(:notebook(open)) and open.thing != wish { app.obey(:step(:south)) }
+  screen = screen_of(app)
+  expect screen.contains("▶ ✗♥ {wish.title}") and not screen.contains("to keep")
+  expect screen.contains("♥ The Chandlers have asked for this.")
+}
+
+test "a heart doesn't push the end of a long account off the screen" {
+  var app = well_informed(:lacemakers)
+  player.ask(edit app, :fuller_fortune)
+  app.obey(:notebook)
+  lines = detail_on(screen_of(app))
+  expect lines[0] == "The Fuller fortune" and lines.last() == "Leads to the hospital."
 }

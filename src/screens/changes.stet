@@ -1,6 +1,7 @@
 // Shows how history has changed.
 import extra/tui { Frame }
 import /src/app { App, Ripple }
+import /src/story/petitioners
 import /src/town { Era, Thing }
 import ./dossier
 import ./paint { run }
@@ -25,7 +26,7 @@ pub fn draw_ripple(edit frame: Frame, app: App, ripple: Ripple) {
     ("Enter", "go on"),
     ("✓", "now happens"),
     ("✗", "now doesn't"),
-    ("♥", "the town's wish"),
+    ("♥", "{petitioners.whose(app.petition)} wish"),
   ])
 }
 

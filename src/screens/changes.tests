@@ -1,7 +1,7 @@
 import /src/model
 import /src/player { Deed }
 import /src/reader { expect_by_era, screen_of }
-import /src/town { Object, Site }
+import /src/town { Object, Petition, Site }
 
 // Expects the page to list just what the model says came or went between the two.
 fn expect_changes(before: App, after: App, heading: Str) {
@@ -49,4 +49,12 @@ test "the page would fit if everything after 1420 changed at once" {
   })
 
   expect_by_era(frame.text().lines()[4..23], things, App.new())
+}
+
+test "the key to the marks says whose wish a heart is" {
+  var app = player.starting(each(Petition.town, Petition.innkeepers))
+  player.pick_up(edit app, :grease)
+  whose = if app.petition is :town { "the town's" } else { "the Innkeepers'" }
+  expect screen_of(app).lines()[23].ends_with("♥ {whose} wish")
+  expect screen_of(app).contains("✗♥ the Goose Fair") == (app.petition is :innkeepers)
 }

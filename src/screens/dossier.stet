@@ -3,8 +3,10 @@ import extra/tui { Run, Style }
 import /src/app { App, Item }
 import /src/history { Cause }
 import /src/notebook
+import /src/report
 import /src/story { chronicle }
 import /src/story/objects
+import /src/story/petitioners
 import /src/town { Object, Site, Thing }
 import ./paint { Paragraph, run }
 
@@ -81,7 +83,8 @@ pub fn describe(app: App, thing: Thing) -> List<Paragraph> {
   }
 
   if app.petition.wishes().has(thing) {
-    lines.push([run("♥ The town has asked to keep this.", paint.bad)])
+    aim = if report.stood_as_found(thing) { "to keep" } else { "for" }
+    lines.push([run("♥ {petitioners.have_asked(app.petition)} {aim} this.", paint.bad)])
   }
 
   lines.push([run(if stands { entry.look } else { entry.absence })])

@@ -2,6 +2,7 @@
 import extra/tui { Frame }
 import /src/app { App }
 import /src/report
+import /src/story/petitioners
 import /src/town { Object, Petition }
 import ./changes
 import ./dossier
@@ -19,7 +20,8 @@ pub fn draw_orders(edit frame: Frame, petition: Petition) {
     "N O T H I N G   T O   D E C L A R E   Y E T",
     paint.notice,
   )
-  paint.paragraphs(edit frame, margin, 4, text_columns, [
+  paint.centered(edit frame, paint.columns / 2, 3, "Petition: {petition.title}", paint.faint)
+  paint.paragraphs(edit frame, margin, 5, text_columns, [
     [
       run("Officer: there are "),
       run("bicycles", paint.odd),
@@ -43,13 +45,20 @@ pub fn draw_orders(edit frame: Frame, petition: Petition) {
         + "missed where they were, so tread lightly.",
     ),
     [],
-    [run("♥ ", paint.bad), run("The town asks to keep {dossier.listed(petition.wishes())}.")],
+    [run("♥ ", paint.bad), run(request(petition))],
     [],
     keys("arrows", "or hjkl walk, Shift strides", "1-4", "change era"),
     keys("Enter", "inspect, ask, take or leave", "Esc", "go back"),
     keys("n s r p", "notebook, satchel, report, petitions", "? q", "these orders, quit"),
   ])
   paint.key_help(edit frame, [("Enter", "patrol")])
+}
+
+fn request(petition: Petition) -> Text {
+  to_keep = dossier.listed(petition.wishes().filter(report.stood_as_found))
+  new = petition.wishes().filter(wish => not report.stood_as_found(wish))
+  if new.is_empty() { return "{petitioners.ask(petition)} to keep {to_keep}." }
+  "{petitioners.ask(petition)} to keep {to_keep}. They also want {dossier.listed(new)}, which never happened."
 }
 
 fn order(lead: Str, rest: Str) -> Paragraph { [run(lead, paint.strong), run(rest)] }
@@ -66,7 +75,9 @@ fn keys(first: Str, first_use: Str, second: Str, second_use: Str) -> Paragraph {
 pub fn draw_report(edit frame: Frame, app: App) {
   frame.put(1, 1, "Contraband", paint.strong)
   for row, object in report.contraband { frame.put_row(1, 2 + row, contraband_line(app, object)) }
-  frame.put(53, 1, "The town asks to keep", paint.strong)
+  is_all_to_keep = app.petition.wishes().all(report.stood_as_found)
+  aim = if is_all_to_keep { "to keep" } else { "for" }
+  frame.put(53, 1, "{petitioners.ask(app.petition)} {aim}", paint.strong)
   for row, wish in app.petition.wishes() { frame.put_row(53, 2 + row, dossier.label(app, wish)) }
 
   disrupted = report.disrupted(app.timeline)
@@ -81,8 +92,9 @@ pub fn draw_report(edit frame: Frame, app: App) {
   if report.is_acceptable(app.petition, app.timeline) {
     paint.key_help(edit frame, [("Enter", "file the report"), ("Esc", "close")])
   } else {
+    verb = if is_all_to_keep { "keep" } else { "grant" }
     paint.key_help(edit frame, [
-      ("Esc", "close. To file this, seize everything and keep every wish."),
+      ("Esc", "close. To file this, seize everything and {verb} every wish."),
     ])
   }
 }
@@ -112,10 +124,8 @@ pub fn draw_verdict(edit frame: Frame, app: App) {
   gained = disrupted.filter(thing => app.timeline.stands(thing))
   paint.paragraphs(edit frame, margin, 6, text_columns, [
     [
-      run(
-        "It is 1750 in Oversoon, and for once it looks it. Nan and Will cross the bridge under "
-          + "the spire, past the school and the hospital. They walk."
-      ),
+      run("It is 1750 in Oversoon, and for once it looks it. "),
+      run(petitioners.ending(app.petition)),
     ],
     [],
     [run("The town will never miss {dossier.listed(lost)}.")],
@@ -126,8 +136,15 @@ pub fn draw_verdict(edit frame: Frame, app: App) {
       "Disruption {disrupted.size}, where the least possible is {app.petition.least}. ",
       rank.remark,
     ),
+    [],
+    [
+      run(
+        if app.petition is :town { "The other four petitions are now open." } else { "" },
+        paint.notice,
+      ),
+    ],
   ])
-  paint.key_help(edit frame, [("Esc", "back to the patrol"), ("q", "quit")])
+  paint.key_help(edit frame, [("Esc", "back to the patrol"), ("p", "petitions"), ("q", "quit")])
 }
 
 pub fn draw_resignation(edit frame: Frame) {

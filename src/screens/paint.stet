@@ -22,7 +22,7 @@ pub type Paragraph = List<Run>
 const divider = 30
 const detail_top = 2
 pub const detail_columns = columns - divider - 3
-pub const detail_rows = rows - detail_top - 1
+pub const detail_rows = rows - 2  // all between the header and the keys
 
 pub fn run(text: Str, style: Style = plain) -> Run { Run { text, style } }
 
@@ -53,9 +53,11 @@ pub fn paragraphs(edit frame: Frame, left: Int, top: Int, width: Size, lines: [P
   for index, line in wrapped(lines, width) { frame.put_row(left, top + index, line) }
 }
 
+// The longest accounts begin a row higher, right under the header.
 pub fn detail(edit frame: Frame, lines: [Paragraph]) {
-  for row in detail_top..rows - 1 { frame.put(divider, row, "│", faint) }
-  paragraphs(edit frame, divider + 2, detail_top, detail_columns, lines)
+  top = if wrapped(lines, detail_columns).size < detail_rows { detail_top } else { detail_top - 1 }
+  for row in top..rows - 1 { frame.put(divider, row, "│", faint) }
+  paragraphs(edit frame, divider + 2, top, detail_columns, lines)
 }
 
 // Draws a list from this row down, scrolled so that the chosen item shows.
