@@ -18,6 +18,7 @@ pub type Command =
   | report
   | orders
   | petitions
+  | start_over
   | yes
   | quit
 
@@ -43,6 +44,7 @@ pub type Page =
   | report
   | verdict
   | petitions(chosen: Petition)
+  | starting_over(Petition)
   | resignation
 
 // The timeline, the era and the spot are the patrol for the petition in hand. `waiting` has the
@@ -108,7 +110,7 @@ spec fn can_be_open(
       and every effect in reading.trail { notebook.knows(effect) }
     :satchel(row) => row == 0 or row < timeline.displaced().size
     :verdict => report.is_acceptable(petition, timeline)
-    :ripple(_) | :orders | :report | :petitions(_) | :resignation => true
+    :ripple(_) | :orders | :report | :petitions(_) | :starting_over(_) | :resignation => true
   }
 }
 
@@ -223,9 +225,15 @@ spec fn takes_up(app: App, command: Command, petition: Petition) -> Bool {
     and (petition is :town or app.best[Int(Petition.town)] is not none)
 }
 
+// y, at the question of whether to start this petition over.
+spec fn starts_over(app: App, command: Command, petition: Petition) -> Bool {
+  command is :yes and app.page == Page.starting_over(petition)
+}
+
 // Whether the command leaves the officer on the same patrol.
 spec fn carries_on(app: App, command: Command) -> Bool {
-  every petition: Petition { not takes_up(app, command, petition) }
+  not starts_over(app, command, app.petition)
+    and every petition: Petition { not takes_up(app, command, petition) }
 }
 
 // Enter, on a report that's acceptable.
@@ -238,17 +246,27 @@ pub fn App.obey(edit self, command: Command) {
   claim terminates
 
   // Taking up a petition shows its orders, and its patrol just as that was left.
-  claim if carries_on(old self, command) {
-    @petition == old @petition
-  } else {
-    takes_up(old self, command, @petition)
-      and @page is some(:orders)
-      and @patrol(@petition) == (old self).patrol(@petition)
+  claim @petition == old @petition or takes_up(old self, command, @petition)
+  claim every petition: Petition {
+    if takes_up(old self, command, petition) {
+      @petition == petition
+        and @page is some(:orders)
+        and @patrol(petition) == (old self).patrol(petition)
+    }
   }
 
-  // Nothing happens to a patrol while it isn't in hand, or as it's put down.
+  // Unless it's started over, nothing happens to a patrol that isn't in hand, or is being put down.
   claim every petition: Petition {
-    if petition != @petition { @patrol(petition) == (old self).patrol(petition) }
+    if starts_over(old self, command, petition) {
+      @patrol(petition) == Patrol.new()
+    } else if petition != @petition {
+      @patrol(petition) == (old self).patrol(petition)
+    }
+  }
+
+  // Only x brings up the question of starting over, and it's about the chosen petition.
+  claim if @page is some(:starting_over(petition)) and @page != old @page {
+    command is :start_over and old @page == Page.petitions(petition)
   }
 
   // Only filing changes a best report, and only for the better.
@@ -352,7 +370,9 @@ pub fn App.obey(edit self, command: Command) {
     // The key that opens a page also closes it.
     (:satchel, some(:satchel(_))) | (:notebook, some(:notebook(_))) => @page = none
     (:report, some(:report)) | (:orders, some(:orders)) => @page = none
-    (:petitions, some(:petitions(_))) | (:back, some(_)) => @page = none
+    (:petitions, some(:petitions(_))) => @page = none
+    (:back, some(:starting_over(petition))) => @page = :petitions(petition)
+    (:back, some(_)) => @page = none
     (:quit, _) => @page = :resignation
     (:satchel, _) => @page = :satchel(0)
     (:notebook, _) => @page = :notebook(Reading { thing: @thing_in_view() })
@@ -406,6 +426,7 @@ fn App.obey_on_page(edit self, command: Command, page: Page) {
     :ripple(_) | :orders | :verdict => if command is :act { @page = none }
     :report => if command is :act and report.is_acceptable(@petition, @timeline) { @file_report() }
     :petitions(chosen) => @obey_in_petitions(command, chosen)
+    :starting_over(petition) => if command is :yes { @start_over(petition) }
     :resignation => {}
     :satchel(row) => @obey_in_satchel(command, row)
     :notebook(reading) => @obey_in_notebook(command, reading)
@@ -425,6 +446,7 @@ fn App.obey_in_petitions(edit self, command: Command, chosen: Petition) {
     :step(direction) =>
       @page = :petitions(Petition.all[next_row(Int(chosen), direction, Petition.all.size)])
     :act => if @is_open(chosen) { @take_up(chosen) }
+    :start_over => if @is_open(chosen) { @page = :starting_over(chosen) }
     else => {}
   }
 }
@@ -439,6 +461,15 @@ fn App.take_up(edit self, petition: Petition) {
   @waiting[Int(petition)] = none
   (@petition, @timeline, @era, @spot, @visit) = (petition, next.timeline, next.era, next.spot, none)
   @notebook.note(petition.wishes())
+}
+
+fn App.start_over(edit self, petition: Petition) {
+  @page = :petitions(petition)
+  @waiting[Int(petition)] = none
+  if petition == @petition {
+    fresh = Patrol.new()
+    (@timeline, @era, @spot, @visit) = (fresh.timeline, fresh.era, fresh.spot, none)
+  }
 }
 
 fn App.obey_in_satchel(edit self, command: Command, row: Size) {

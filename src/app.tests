@@ -48,6 +48,7 @@ test "a patrol moves the objects that the player means to, and history follows t
 ) {
   var app = App.new(), expected = model.as_found()
   for deed in deeds {
+    is_asked_to_start_over = app.page == Page.starting_over(app.petition)
     player.carry_out(edit app, deed)
     match deed {
       :fetch(object) => expected[Int(object)] = none
@@ -66,6 +67,7 @@ test "a patrol moves the objects that the player means to, and history follows t
       }
       // What Enter does depends on the screen, and is proved of `obey`.
       :press(:act) => expected = copy app.timeline.whereabouts
+      :press(:yes) if is_asked_to_start_over => expected = model.as_found()
       :press(_) | :visit(_) | :ask_a_lead(_) => {}
     }
 
@@ -98,6 +100,7 @@ test "a page is closed by the key that opened it, or by Esc, and leaves all as i
   deeds: List<Deed>,
 ) {
   var app = player.after(deeds)
+  if app.page is some(:starting_over(_)) { app.obey(:back) }
   if app.page is not none { app.obey(:back) }
   for opening in [Command.satchel, :notebook, :report, :orders, :petitions] {
     for closing in [opening, :back] {

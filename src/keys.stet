@@ -27,6 +27,7 @@ pub table command(key: Key, mods: Mods) -> Command? {
   :char('f')            | :plain           => :follow(5)
   :char('r')            | :plain           => :report
   :char('p')            | :plain           => :petitions
+  :char('x')            | :plain           => :start_over
   :char('?')            | :plain           => :orders
   :char('y')            | :plain           => :yes
   :char('q')            | :plain           => :quit

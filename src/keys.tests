@@ -33,6 +33,7 @@ const typed: List<(Char, Command)> = [
   ('s', :satchel),
   ('r', :report),
   ('p', :petitions),
+  ('x', :start_over),
   ('?', :orders),
   ('q', :quit),
   ('y', :yes),

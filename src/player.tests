@@ -4,8 +4,14 @@ import ./model
 import ./street { Direction }
 import ./town { Era, Object, Petition, Place, Site, Thing }
 
+// The longest way back is from a question to the list of petitions, a workshop and the street.
+pub fn go_outside(edit app: App) {
+  for _ in 0..3 { app.obey(:back) }
+  expect app.page is none and app.visit is none
+}
+
 pub fn go_into(edit app: App, site: Site) {
-  for _ in 0..2 { app.obey(:back) }
+  go_outside(edit app)
   door = street.door(site.place)
   if app.spot != door {
     walk_to_column(edit app, nearest_lane(app.spot.x))
@@ -62,7 +68,8 @@ pub fn leave(edit app: App, object: Object, site: Site) {
 
 // Opens the list of petitions, with this one chosen.
 pub fn choose_petition(edit app: App, petition: Petition) {
-  for command in [Command.back, :back, :petitions] { app.obey(command) }
+  go_outside(edit app)
+  app.obey(:petitions)
   while app.page != Page.petitions(petition) { app.obey(:step(:south)) }
 }
 

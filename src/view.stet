@@ -58,6 +58,7 @@ fn page(app: App, beat: Int) -> Frame {
       :report => office.draw_report(edit frame, app)
       :verdict => office.draw_verdict(edit frame, app)
       :petitions(chosen) => petitions.draw(edit frame, app, chosen)
+      :starting_over(petition) => petitions.draw_question(edit frame, petition)
       :resignation => office.draw_resignation(edit frame)
     }
   } else if app.visit is some(visit) {

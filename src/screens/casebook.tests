@@ -86,7 +86,8 @@ test "each page of the notebook agrees with history, and its letters follow its 
 ) {
   var app = if is_informed { well_informed(petition) } else { player.starting(petition) }
   for deed in deeds { player.carry_out(edit app, deed) }
-  for command in [Command.back, :back, :notebook] { app.obey(command) }
+  player.go_outside(edit app)
+  app.obey(:notebook)
 
   things = Thing.all.filter(thing => app.notebook.knows(thing))
   rows = things.map(thing => thing_row(app, thing))

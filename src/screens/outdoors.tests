@@ -35,7 +35,7 @@ test "a place is marked just if it has traced contraband, or something to ask ab
   deeds: List<Deed>,
 ) {
   var app = player.after(deeds)
-  for _ in 0..2 { app.obey(:back) }
+  player.go_outside(edit app)
   for era in Era.all {
     app.obey(:travel(era))
     screen = screen_of(app)

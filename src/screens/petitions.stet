@@ -13,8 +13,20 @@ pub fn draw(edit frame: Frame, app: App, chosen: Petition) {
   paint.list(edit frame, list_top, Petition.all.map(petition => label(app, petition)), Int(chosen))
 
   paint.paragraphs(edit frame, 2, wishes_top, paint.columns - 4, terms(app, chosen))
-  offers: List<(Str, Str)> = if app.is_open(chosen) { [("Enter", "take it up")] } else { [] }
+  offers: List<(Str, Str)> = if app.is_open(chosen) {
+    [("Enter", "take it up"), ("x", "start it over")]
+  } else {
+    []
+  }
+
   paint.key_help(edit frame, [("↑↓", "choose")] + offers + [("Esc", "close")])
+}
+
+pub fn draw_question(edit frame: Frame, petition: Petition) {
+  middle = paint.columns / 2
+  paint.centered(edit frame, middle, 10, "Start {petition.title} over?", paint.strong)
+  paint.centered(edit frame, middle, 12, "Its best report and your notebook are kept.", paint.faint)
+  paint.key_help(edit frame, [("y", "start over"), ("Esc", "leave it as it is")])
 }
 
 fn label(app: App, petition: Petition) -> Paragraph {

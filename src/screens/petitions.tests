@@ -1,3 +1,4 @@
+import /src/app { Command }
 import /src/model
 import /src/player { best_loans, usual_three }
 import /src/reader { columns_of, screen_of }
@@ -15,7 +16,7 @@ fn rows(app: App) -> List<Text> {
 
 fn has_counts(app: App, counts: Str) -> Bool { screen_of(app).lines()[0].ends_with(" {counts}") }
 
-test "a newcomer has The Town in hand, and can't take up another" {
+test "a newcomer has The Town in hand, and can't take up another or start it over" {
   var app = App.new()
   expect rows(app) == [
     "▶ The Town in hand No report filed",
@@ -27,7 +28,7 @@ test "a newcomer has The Town in hand, and can't take up another" {
 
   player.choose_petition(edit app, each(Petition.all[1..]))
   before = app
-  app.obey(:act)
+  app.obey(each(Command.act, Command.start_over))
   expect app == before
 }
 
@@ -100,4 +101,34 @@ test "a better report replaces a worse, and a worse never replaces a better" {
   expect screen_of(app).contains("NOTHING TO DECLARE") and has_counts(app, "Disruption 10")
   finish_ringers_worse(edit app)
   expect rows(app)[2] == "▶ The Ringers in hand Best 10, Nothing to Declare"
+}
+
+test "x asks, and then starts the petition over and keeps its best report and the notebook" {
+  var app = player.starting(:ringers)
+  player.finish_with(edit app, best_loans(:ringers))
+  finish_ringers_worse(edit app)
+  app.obey(:petitions)
+  before = app
+  for command in [Command.start_over, :act] { app.obey(command) }
+  expect screen_of(app).contains("Start The Ringers over?")
+  app.obey(:back)
+  expect app == before
+
+  for command in [Command.start_over, :yes] { app.obey(command) }
+  expect has_counts(app, "Seized 0/4  Kept 5/5  Disruption 0")
+  expect screen_of(app).contains("Best 10, Nothing to Declare")
+  expect app.notebook == before.notebook and app.patrol(:town) == before.patrol(:town)
+  app.obey(:back)
+  expect screen_of(app).lines()[18].starts_with(" Wheelyard, 1750")
+}
+
+test "starting The Town over from another petition leaves that one in hand, and the rest open" {
+  var app = player.starting(:chandlers)
+  player.pick_up(edit app, :bees)
+  player.choose_petition(edit app, :town)
+  before = app
+  for command in [Command.start_over, :yes] { app.obey(command) }
+  expect rows(app) == rows(before) and app.patrol(:chandlers) == before.patrol(:chandlers)
+  app.obey(:act)
+  expect app.petition is :town and app.timeline.whereabouts == model.as_found()
 }

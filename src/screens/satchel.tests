@@ -20,7 +20,7 @@ test "the satchel lists what has been moved, and Enter does what it offers" (
   workshop: Site?,
 ) {
   var app = player.after(deeds)
-  for _ in 0..2 { app.obey(:back) }
+  player.go_outside(edit app)
   if workshop is some(site) { player.go_into(edit app, site) }
   app.obey(:satchel)
 
