@@ -1,4 +1,5 @@
 // The state of a game, and what each of the player's commands does to it.
+import ./flaw { Flaw }
 import ./notebook { Notebook, forgets_nothing, is_in_sight }
 import ./patrol { Patrol }
 import ./report
@@ -47,15 +48,18 @@ pub type Page =
   | starting_over(Petition)
   | resignation
 
+// A value for each petition that has one, in the order of `Petition`.
+pub type ByPetition<T> = [T?; Petition.all.size]
+
 // The timeline, the era and the spot are the patrol for the petition in hand. `waiting` has the
-// others that have been begun, and `best` the least disruption filed, in the order of `Petition`.
+// others that have been begun, and `best` the least disruption that has been filed.
 pub type App {
   pub readonly petition: Petition = :town,
   pub readonly timeline: Timeline,
   pub readonly era: Era,
   pub readonly spot: Spot,
-  pub readonly waiting: [Patrol?; Petition.all.size] = [none; Petition.all.size],
-  pub readonly best: [Int?; Petition.all.size] = [none; Petition.all.size],
+  pub readonly waiting: ByPetition<Patrol> = [none; Petition.all.size],
+  pub readonly best: ByPetition<Int> = [none; Petition.all.size],
   pub readonly notebook: Notebook = Notebook.new(),
   pub readonly visit: Visit? = none,
   pub readonly page: Page? = :orders,
@@ -78,6 +82,9 @@ pub type App {
   }
   claim @waiting[Int(@petition)] is none
   claim every wish in @petition.wishes() { @notebook.knows(wish) }
+  claim every petition: Petition {
+    if @best[Int(petition)] is some(best) { petition.least <= best <= Thing.all.size }
+  }
   // Nothing but The Town is played until its report has been filed.
   claim if @best[Int(Petition.town)] is none {
     @petition is :town and every petition: Petition {
@@ -123,6 +130,42 @@ pub fn App.new() -> App {
 
   Patrol { timeline, era, spot } = Patrol.new()
   App { timeline, era, spot }
+}
+
+// Carries on a campaign from an earlier sitting, at its orders and outside any workshop.
+pub fn App.restore(
+  petition: Petition,
+  in_hand: Patrol,
+  waiting: ByPetition<Patrol>,
+  best: ByPetition<Int>,
+  notebook: Notebook,
+) -> App {
+  if waiting[Int(petition)] is not none { fail Flaw.two_patrols }
+  if not petition.wishes().all(wish => notebook.knows(wish)) { fail Flaw.forgetful_notebook }
+  if not has_traced_its_seizures(in_hand.timeline, notebook) { fail Flaw.untraced_contraband }
+  for other in Petition.all {
+    filed = best[Int(other)]
+    if filed is some(score) and not (other.least <= score <= Thing.all.size) {
+      fail Flaw.impossible_report
+    }
+
+    patrol = waiting[Int(other)]
+    is_locked = other is not :town and best[Int(Petition.town)] is none
+    if is_locked and (other == petition or patrol is not none or filed is not none) {
+      fail Flaw.locked_petition
+    }
+
+    if patrol is some(begun) and not has_traced_its_seizures(begun.timeline, notebook) {
+      fail Flaw.untraced_contraband
+    }
+  }
+
+  Patrol { timeline, era, spot } = in_hand
+  App { petition, timeline, era, spot, waiting, best, notebook }
+}
+
+fn has_traced_its_seizures(timeline: Timeline, notebook: Notebook) -> Bool {
+  Object.all.all(object => notebook.can_find(object) or not timeline.is_carried(object))
 }
 
 // Returns a petition's patrol as it was left, or as it will begin.

@@ -1,4 +1,5 @@
 // What the officer has found out. Nothing is forgotten when history changes.
+import ./flaw { Flaw }
 import ./history { Cause, at_home }
 import ./story { chronicle }
 import ./timeline { Timeline }
@@ -38,6 +39,23 @@ pub spec fn forgets_nothing(before: Notebook, after: Notebook) -> Bool {
 // The briefing names the bicycles and the town's wishes.
 pub fn Notebook.new() -> Notebook {
   Notebook { known: Set.of(Petition.town.wishes() + [Thing.bicycles]), asked: Set() }
+}
+
+// A notebook's contents, as they're saved.
+pub data Notes { known: Set<Thing>, asked: Set<Thing>, tried: Set<(Object, Site)> }
+
+pub fn Notebook.notes(self) -> Notes { Notes { known: @known, asked: @asked, tried: @tried } }
+
+pub fn Notebook.restore(notes: Notes) -> Notebook {
+  Notes { known, asked, tried } = notes
+  has_briefing = known.has(:bicycles) and Petition.town.wishes().all(wish => known.has(wish))
+  has_answers = asked.all(
+    thing => Thing.all.all(
+      earlier => known.has(earlier) or not causes_of(thing).has(:thing(earlier))
+    )
+  )
+  if not (has_briefing and has_answers) { fail Flaw.forgetful_notebook }
+  Notebook { known, asked, tried }
 }
 
 // Returns the things that the officer has seen or heard of, earliest first.

@@ -1,5 +1,6 @@
 // The town as it is now: where the objects are, and the history that follows. Picking an object up
 // and leaving one are the only ways to change it.
+import ./flaw { Flaw }
 import ./history {
   History, Whereabouts, agree_before, as_found, is_history, only_later_times_change,
 }
@@ -24,6 +25,23 @@ pub fn Timeline.new() -> Timeline {
   claim every object: Object { result.site_of(object) == object.home() }
 
   Timeline { whereabouts: as_found, history: chronicle.history(as_found) }
+}
+
+// Returns the timeline in which the objects are here, unless no officer could have left them so.
+pub fn Timeline.restore(whereabouts: Whereabouts) -> Timeline {
+  claim succeeds == every object: Object {
+    if whereabouts[Int(object)] is some(site) { may_be_left(object, site) }
+  }
+
+  claim if succeeds { result.whereabouts == whereabouts }
+
+  for object in Object.all {
+    site = whereabouts[Int(object)] else continue
+    if site.era.year < object.era.year { fail Flaw.before_its_time }
+    if object.is_contraband and site != object.home() { fail Flaw.moved_contraband }
+  }
+
+  Timeline { whereabouts, history: chronicle.history(whereabouts) }
 }
 
 pub fn Timeline.stands(self, thing: Thing) -> Bool { @history[Int(thing)] }

@@ -1,5 +1,6 @@
 // The names of everything in Oversoon: its eras, its places, the objects that can be carried, and
 // the things that its history is made of.
+import json { Json }
 
 // The years in which the officer can visit.
 pub table Era | year: Int {
@@ -22,7 +23,7 @@ pub table Place | title: Str {
 }
 
 // One place in one era.
-pub data Site { place: Place, era: Era }
+pub data Site is Json { place: Place, era: Era }
 
 pub Site is Shown {
   fn text(self) -> Text { "the {@place.title} in {@era.year}" }
