@@ -63,6 +63,7 @@ pub type App {
   pub readonly notebook: Notebook = Notebook.new(),
   pub readonly visit: Visit? = none,
   pub readonly page: Page? = :orders,
+  pub readonly is_saved: Bool = true,  // false from when a save fails until one succeeds
   pub readonly has_quit: Bool = false,
 }
   claim @spot.is_walkable()
@@ -182,6 +183,8 @@ pub fn App.best_filed(self, petition: Petition) -> Int? { @best[Int(petition)] }
 pub fn App.is_open(self, petition: Petition) -> Bool {
   petition is :town or @best_filed(:town) is not none
 }
+
+pub fn App.note_save(edit self, has_succeeded: Bool) { @is_saved = has_succeeded }
 
 pub fn App.site(self) -> Site? { Site { place: try @spot.place(), era: @era } }
 
@@ -361,10 +364,10 @@ pub fn App.obey(edit self, command: Command) {
   // Filing an acceptable report gets a verdict, and nothing else does.
   claim if old @page is not some(:verdict) { (@page is some(:verdict)) == files(old self, command) }
 
-  // No single key ends a patrol that has yet to get its verdict.
+  // No single key ends a patrol that has yet to get its verdict, or that isn't saved.
   claim @has_quit
     == (old @has_quit
-      or command is :quit and old @page is some(:verdict)
+      or command is :quit and old @page is some(:verdict) and old @is_saved
       or command is :yes and old @page is some(:resignation))
 
   claim forgets_nothing(old @notebook, @notebook)
@@ -409,7 +412,8 @@ pub fn App.obey(edit self, command: Command) {
   }
 
   match (command, @page) {
-    (:quit, some(:verdict)) | (:yes, some(:resignation)) => @has_quit = true
+    (:quit, some(:verdict)) if @is_saved => @has_quit = true
+    (:yes, some(:resignation)) => @has_quit = true
     // The key that opens a page also closes it.
     (:satchel, some(:satchel(_))) | (:notebook, some(:notebook(_))) => @page = none
     (:report, some(:report)) | (:orders, some(:orders)) => @page = none

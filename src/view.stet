@@ -15,6 +15,7 @@ import ./screens/satchel
 import ./town { Era }
 
 const beat_length = 200ms
+const not_saved = "Not saved"
 
 // In a window that's too small, the game takes no keys, since nobody could see what they did.
 pub fn show(edit app: App) {
@@ -22,6 +23,7 @@ pub fn show(edit app: App) {
     ui.text(
       "Needs {paint.columns}x{paint.rows}. Please enlarge the window, or press Ctrl-C to quit."
     )
+    if not app.is_saved { ui.text(not_saved) }
   } else {
     play(edit app)
   })
@@ -59,12 +61,16 @@ fn page(app: App, beat: Int) -> Frame {
       :verdict => office.draw_verdict(edit frame, app)
       :petitions(chosen) => petitions.draw(edit frame, app, chosen)
       :starting_over(petition) => petitions.draw_question(edit frame, petition)
-      :resignation => office.draw_resignation(edit frame)
+      :resignation => office.draw_resignation(edit frame, app)
     }
   } else if app.visit is some(visit) {
     indoors.draw(edit frame, app, visit, beat)
   } else {
     outdoors.draw(edit frame, app, beat)
+  }
+
+  if not app.is_saved {
+    frame.put(paint.columns - 1 - not_saved.size, paint.rows - 1, not_saved, paint.notice)
   }
 
   frame

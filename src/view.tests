@@ -4,7 +4,7 @@ import ./app { Command, Item }
 import ./notebook
 import ./player { Deed }
 import ./reader { detail_on, list_on, says }
-import ./town { Object, Site, Thing }
+import ./town { Object, Petition, Site, Thing }
 
 // Types the keys, and returns the text on the screen afterward.
 fn type_into(edit session: ui.Session, edit app: App, typed: Str) -> Text {
@@ -324,8 +324,37 @@ test "the report names only traced contraband, and can't be filed early" {
 }
 
 test "q asks before it quits" {
-  expect screen_after("q").contains("Give up the patrol?")
+  expect screen_after("q").contains("Stop for now? The patrol is saved.")
     and screen_after("q\x1b") == screen_after("")
+}
+
+test "q on the verdict asks first just if the patrol isn't saved" {
+  is_saved = each(true, false)
+  var app = App.new(), session = ui.Session.new((80, 24))
+  player.finish_with(edit app, player.best_loans(:town))
+  app.note_save(is_saved)
+  screen = type_into(edit session, edit app, "q")
+  expect session.has_quit() == is_saved
+  expect is_saved or screen.contains("Give up the patrol? It isn't saved.")
+}
+
+test "every screen says when the game isn't saved, and that hides nothing" {
+  var app = player.starting(each(Petition.all))
+  player.finish_with(edit app, player.best_loans(app.petition))
+  var session = ui.Session.new((80, 24))
+
+  // The verdict, the other pages, a workshop, its changes, a report that can't be filed, the street
+  for typed in ["", "?", "n", "s", "r", "p", "x", "pp", "k\r", "r", "r\x7f"] {
+    app.note_save(true)
+    saved = type_into(edit session, edit app, typed)
+    app.note_save(false)
+    unsaved = type_into(edit session, edit app, "")
+    expect not saved.contains("Not saved") and unsaved.lines()[..23] == saved.lines()[..23]
+    expect unsaved.lines()[23].strip_suffix("  Not saved")?.trim_end() == saved.lines()[23]
+  }
+
+  session.resize((40, 10))
+  expect type_into(edit session, edit app, "").contains("Not saved")
 }
 
 test "every screen can be drawn, whatever is pressed" (is_informed: Bool, commands: List<Command>) {
