@@ -4,8 +4,8 @@ import io
 import screen_io { ScreenIo }
 import terminal
 import extra/term_ui as ui
-import ./app { App }
-import ./view
+import ./save_file { Latch, LockHolder }
+import ./sitting { Sitting }
 
 // Patrol one town in four centuries, and confiscate what was smuggled through time.
 data Options is cli.Cli {}
@@ -14,11 +14,12 @@ data Options is cli.Cli {}
 const time_to_stop = 5s
 
 // Takes over the terminal, runs the view until it ends, and then puts the terminal back.
-fn run_on_screen(edit app: App) -> ui.Ending {
+fn run_on_screen(edit sitting: Sitting) -> ui.Ending {
   options = ui.Options { uses_mouse: false, uses_alt: false }
   (ending, received) = terminal.full_screen(time_to_stop, screen => with ScreenIo = screen.io() {
-    ui.run(edit app, options, (edit draft, edit provider) => with ui.View = edit provider {
-      view.show(edit draft)
+    sitting.save()  // so that the first frame can say if there's nowhere to save
+    ui.run(edit sitting, options, (edit draft, edit provider) => with ui.View = edit provider {
+      draft.show()
     })
   })
 
@@ -27,15 +28,22 @@ fn run_on_screen(edit app: App) -> ui.Ending {
   ending
 }
 
-fn main() -> u8 {
-  _ = cli.read<Options>("declare") catch e { return cli.report(e) }
-  var app = App.new()
-  ending = run_on_screen(edit app) catch e {
+fn play() -> u8 {
+  var sitting = Sitting.open() catch e { return io.report(1, "declare: {e.message}") }
+  ending = run_on_screen(edit sitting) catch e {
     return io.report(1, "declare: can't use the terminal: {e}")
   }
+
+  sitting.save()
+  if sitting.problem is some(problem) { Log.line("declare: the patrol isn't saved: {problem}") }
 
   match ending {
     :quit => 0
     :interrupted => 130  // as a shell reports Ctrl-C
   }
+}
+
+fn main() -> u8 {
+  _ = cli.read<Options>("declare") catch e { return cli.report(e) }
+  with Latch = LockHolder.new() { play() }
 }

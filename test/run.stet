@@ -1,10 +1,7 @@
 // Plays a whole patrol in the built program, PROGRAM, on a terminal of its own. The keys give away
 // the best solution.
-import exec
-import net
-import settings
-import tasks
-import extra/tui
+import io
+import ./game { Game }
 
 // Each turn has the keys to type, and something that the screen has to show afterward.
 const turns: List<(Text, Text)> = [
@@ -30,35 +27,11 @@ const turns: List<(Text, Text)> = [
   ("r\r", "NOTHING TO DECLARE"),
 ]
 
-// Plays the program's output on `screen`, which is a terminal emulator, until that shows `text`.
-fn wait_for(terminal: net.Conn, edit screen: tui.Pane, text: Str) {
-  while not screen.frame(0).text().contains(text) {
-    output = tasks.limit_waits(10s, () => terminal.next()) catch _ { none }
-    _ = screen.push(output else panic("it didn't show {text}, but {screen.frame(0).text()}"))
-  }
-}
-
 fn main() {
-  program = settings.program("PROGRAM") else panic("PROGRAM isn't set")
-  options = exec.Start {
-    input: :terminal,
-    output: :terminal,
-    rows: 24,
-    columns: 80,
-    input_permit: exec.any_input(),
-  }
-
-  :started(child) = exec.start(program, options) else panic("it didn't start")
-  terminal = Exec.stream(child, :input) else panic("it has no terminal")
-  var screen = tui.Pane.new(80, 24, 0)
-  for (keys, expected) in turns {
-    terminal.add(keys.bytes)
-    wait_for(terminal, edit screen, expected)
-  }
-
-  terminal.add("q".bytes)
-
-  // Read to the end, since it can't end while the terminal's buffer is full.
-  while tasks.limit_waits(10s, () => terminal.next()) is not none {}
-  if not exec.wait_for_end(child) is :exited(0) { panic("it didn't end cleanly") }
+  io.with_temp_folder(state => {
+    var game = Game.start(state)
+    for (keys, expected) in turns { game.press(keys, expected) }
+    game.press("q")
+    if game.wait_for_end() is not :exited(0) { panic("it didn't end cleanly") }
+  })
 }

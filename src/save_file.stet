@@ -1,0 +1,93 @@
+// The file that a campaign is saved in, which only one copy of the game may use at a time.
+import io
+import settings
+import ./app { App }
+import ./save
+
+pub data Problem { message: LogLine }
+
+// A lock can't be copied, as all of the view's state is, so it's kept behind a port.
+pub shared port Latch = LockHolder { hold, is_held }
+
+pub type LockHolder { lock: io.Lock? = none }
+
+pub fn LockHolder.new() -> LockHolder { LockHolder {} }
+
+fn LockHolder.hold(edit self, take lock: io.Lock) { @lock = lock }
+
+fn LockHolder.is_held(self) -> Bool { @lock is not none }
+
+// `found` is what this game last read or saved there. A save that fails may still have replaced the
+// file, so it may hold what was `attempted` since.
+pub type SaveFile { folder: Path?, found: List<u8>? = none, attempted: List<u8>? = none }
+
+// Returns none if there's nowhere to save.
+fn state_folder() -> Path? {
+  (settings.path("XDG_STATE_HOME/nothing-to-declare")
+      else settings.path("HOME/.local/state/nothing-to-declare")) catch _ {
+    none
+  }
+}
+
+fn file_in(folder: Path) -> Path { "{folder}/campaign.save" }
+
+// Returns the saved game, or a new one if there's no save. Fails if there's one that can't be used.
+pub fn open() -> (SaveFile, App) {
+  claim io.save never called
+
+  folder = state_folder() else return (SaveFile { folder: none }, App.new())
+  path = file_in(folder)
+
+  // After any other failure, play goes on, and each save tries again.
+  lock_folder(folder) catch e {
+    if e.reason is :busy { fail refusal(path, "another copy of the game is using it") }
+  }
+
+  found = read_if_there(path) catch e {
+    is_in_reach = (io.stat(folder)?.kind == :folder) catch _ { false }
+    if is_in_reach { fail Problem { message: "can't read the save {e}" } }
+    none
+  }
+
+  contents = found else return (SaveFile { folder }, App.new())
+  app = save.decode(contents) catch flaw { fail refusal(path, flaw.message) }
+  (SaveFile { folder, found }, app)
+}
+
+fn refusal(path: Path, reason: LogLine) -> Problem {
+  Problem { message: "can't use the save {path.display()}: {reason}" }
+}
+
+// The folder may have been missing until now, or made afresh since it was last locked.
+fn lock_folder(folder: Path) {
+  if not io.exists(folder) { io.make_folders(folder) }
+  lock = io.lock("{folder}/", 0s) catch e {
+    if e.reason is :busy and Latch.is_held() { return }
+    fail e
+  }
+
+  Latch.hold(lock)
+}
+
+fn read_if_there(path: Path) -> List<u8>? {
+  io.read(path) catch io.Error { reason: :missing, .. } { none }
+}
+
+pub fn SaveFile.holds(self, contents: [u8]) -> Bool { @attempted is none and @found == contents }
+
+// Replaces the file whole, unless it has something that this game has neither read nor written.
+pub fn SaveFile.write(edit self, contents: [u8]) {
+  claim before io.save(_, _, _) { lock_folder returned _ }
+
+  folder = @folder else fail Problem { message: "neither XDG_STATE_HOME nor HOME is set" }
+  path = file_in(folder)
+  lock_folder(folder)
+  found = read_if_there(path)
+  if found is not none and found != @found and found != @attempted {
+    fail refusal(path, "something else has changed it")
+  }
+
+  (@found, @attempted) = (found, copy contents)
+  io.save(path, contents)
+  (@found, @attempted) = (copy contents, none)
+}

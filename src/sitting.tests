@@ -1,0 +1,201 @@
+// These tests run copies of the real main on a simulated machine, each with its own terminal.
+import extra/tui
+import server/scenarios { HostProcess, becomes_true, main_host, read_file_bytes, start_command }
+import ./main
+import ./player
+
+const path = "/state/nothing-to-declare/campaign.save"
+
+fn on_machine(scene: fn(), settings: [Str] = ["XDG_STATE_HOME=/state"]) {
+  scenarios.run(main.main, autostart: false, settings: settings, scene)
+}
+
+fn screen(game: HostProcess) -> Text {
+  var pane = tui.Pane.new(80, 24, 0)
+  _ = pane.push(game.terminal_output().bytes)
+  pane.frame(0).text()
+}
+
+// Types the keys, and waits for the screen to show the text.
+fn press(game: HostProcess, keys: Str, expected: Str) {
+  game.type_text(keys)
+  expect becomes_true(1s, () => screen(game).contains(expected))
+}
+
+fn start_game() -> HostProcess {
+  game = start_command("", has_terminal: true)
+  press(game, "", "Petition: The Town")
+  game
+}
+
+// Asks about the bicycles, and takes the sketchbook from the Chapel in 1420.
+fn take_the_sketchbook(game: HostProcess) {
+  press(game, "\r\r\r\x7f1LKH\rj\r", "You take a mason's sketchbook")
+}
+
+fn expect_the_sketchbook_taken() {
+  game = start_game()
+  press(game, "\r", "Chapel, 1420 · Odo")
+  expect screen(game).contains("Kept 4/5  Disruption 3") and not screen(game).contains("Not saved")
+  press(game, "s", "◆  a mason's sketchbook")
+  press(game, "n", "Father taught me the hubs")
+}
+
+fn stop(game: HostProcess) {
+  game.type_text("\x03")
+  expect game.wait_for_exit(1s) == 130
+}
+
+// Expects a start to end with one line that names the save and gives this reason.
+fn expect_refusal(reason: Str) {
+  before = read_file_bytes(path)
+  game = start_command("", has_terminal: true)
+  expect game.wait_for_exit(1s) == 1 and read_file_bytes(path) == before
+  output = game.terminal_output()
+  expect output.lines().size == 1 and output.contains(path) and output.contains(reason)
+}
+
+type Exit = quit | ctrl_c | hangup | term | kill
+
+test "the next sitting carries on, however the last one ended" with scenarios {
+  exit = each(Exit.all)
+  on_machine(() => {
+    game = start_game()
+    take_the_sketchbook(game)
+    match exit {
+      :quit => game.type_text("qy")
+      :ctrl_c => game.type_text("\x03")
+      :hangup => game.signal(:hup)
+      :term => game.signal(:term)
+      :kill => {
+        scenarios.wait(1s)
+        game.signal(:kill)
+      }
+    }
+
+    expect game.wait_for_exit(1s) is not none
+    expect_the_sketchbook_taken()
+  })
+}
+
+test "the save is under XDG_STATE_HOME, or else under HOME" with scenarios {
+  state = each("XDG_STATE_HOME=/state", "XDG_STATE_HOME=", "OTHER=")
+  on_machine(settings: ["HOME=/home/pat", state], scene: () => {
+    stop(start_game())
+    is_at_home =
+      read_file_bytes("/home/pat/.local/state/nothing-to-declare/campaign.save") is not none
+    expect is_at_home == not state.ends_with("/state")
+    expect (read_file_bytes(path) is none) == is_at_home
+  })
+}
+
+test "a save that's cut in half, empty or unreadable is refused and left alone" with scenarios {
+  on_machine(() => {
+    stop(start_game())
+    whole = read_file_bytes(path) else panic("it wasn't saved")
+    for size in [whole.size / 2, 0] {
+      scenarios.write_file(path, whole[..size])
+      expect_refusal("it's damaged")
+    }
+
+    scenarios.write_file(path, whole)
+    main_host().edit_disk(disk => disk.denied = [path])
+    expect_refusal("denied")
+  })
+}
+
+test "a second copy is refused while the first runs, and not once that's killed" with scenarios {
+  on_machine(() => {
+    first = start_game()
+    expect_refusal("another copy")
+    take_the_sketchbook(first)
+    press(first, "q", "The patrol is saved.")
+    expect_refusal("another copy")
+    first.signal(:kill)
+    expect first.wait_for_exit(1s) is not none
+    expect_the_sketchbook_taken()
+  })
+}
+
+test "of several copies that start at once, just one plays" with scenarios {
+  on_machine(() => {
+    games = [0, 1, 2].map(_ => start_command("", has_terminal: true))
+    scenarios.wait(1s)
+    expect games.count(game => game.exit_code() == 1) == 2
+    expect games.count(game => screen(game).contains("Petition: The Town")) == 1
+  })
+}
+
+test "with nowhere to save, the game plays and says so" with scenarios {
+  on_machine(settings: ["HOME="], scene: () => {
+    game = start_game()
+    expect screen(game).contains("Not saved")
+    take_the_sketchbook(game)
+    press(game, "q", "It isn't saved.")
+    game.type_text("y")
+    expect game.wait_for_exit(1s) == 0
+  })
+}
+
+test "while saving fails, play goes on and the last good save remains" with scenarios {
+  on_machine(() => {
+    game = start_game()
+    good = read_file_bytes(path)
+    main_host().edit_disk(disk => disk.free_bytes = 0)
+    take_the_sketchbook(game)
+    press(game, "", "Not saved")
+    expect scenarios.consistently(2s, () => screen(game).contains("Not saved"))
+    expect good is not none and read_file_bytes(path) == good
+
+    main_host().edit_disk(disk => disk.free_bytes = 1 << 20)
+    expect becomes_true(1s, () => not screen(game).contains("Not saved"))
+    game.signal(:kill)
+    expect game.wait_for_exit(1s) is not none
+    expect_the_sketchbook_taken()
+  })
+}
+
+test "q straight after filing knows whether the report was saved" with scenarios {
+  is_full = each(true, false)
+  var app = App.new()
+  player.finish_with(edit app, player.best_loans(:innkeepers))
+  player.lend(edit app, [(:handbell, :chapel, :medieval), (:grease, :mill, :medieval)])
+  on_machine(() => {
+    scenarios.write_file(path, save.encode(app))
+    game = start_game()
+    if is_full { main_host().edit_disk(disk => disk.free_bytes = 0) }
+    game.type_text("r\rq")
+    if is_full { press(game, "", "It isn't saved.") } else { expect game.wait_for_exit(1s) == 0 }
+    saved = save.decode(read_file_bytes(path) else panic("it's gone"))
+    expect saved.best_filed(:town) == if is_full { 9 } else { 7 }
+  })
+}
+
+test "a folder that can't be made at first is used, and locked, once it can be" with scenarios {
+  on_machine(() => {
+    scenarios.write_file("/state", "a file in the way")
+    game = start_game()
+    take_the_sketchbook(game)
+    expect screen(game).contains("Not saved")
+    scenarios.remove_file("/state")
+    expect becomes_true(1s, () => not screen(game).contains("Not saved"))
+    expect_refusal("another copy")
+    stop(game)
+    expect_the_sketchbook_taken()
+  })
+}
+
+test "a save that turns up after the start isn't saved over" with scenarios {
+  on_machine(() => {
+    scenarios.write_file("/state", "a file in the way")
+    game = start_game()
+    other = save.encode(player.starting(:ringers))
+    scenarios.remove_file("/state")
+    scenarios.write_file(path, other)
+    take_the_sketchbook(game)
+    expect scenarios.consistently(2s, () => screen(game).contains("Not saved"))
+    stop(game)
+    expect read_file_bytes(path) == other
+    expect game.terminal_output().contains("something else has changed it")
+  })
+}

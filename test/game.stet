@@ -1,0 +1,52 @@
+// Runs the built program, PROGRAM, on a terminal of its own, for the scripts beside this.
+import exec
+import net
+import settings
+import tasks
+import extra/tui
+
+// `screen` is a terminal emulator, on which the program's output is played.
+pub type Game { child: exec.Child, terminal: net.ConnId, screen: tui.Pane }
+
+// The game saves under `state`, and has nowhere to save if that's none. It never sees the real
+// home.
+pub fn Game.start(state: Path?) -> Game {
+  program = settings.program("PROGRAM") else panic("PROGRAM isn't set")
+  options = exec.Start {
+    input: :terminal,
+    output: :terminal,
+    error: :terminal,
+    rows: 24,
+    columns: 80,
+    input_permit: exec.any_input(),
+    settings: [
+      exec.unset("HOME"),
+      if state is some(folder) {
+        exec.any_env("XDG_STATE_HOME", "{folder.display()}")
+      } else {
+        exec.unset("XDG_STATE_HOME")
+      },
+    ],
+  }
+
+  :started(child) = exec.start(program, options) else panic("it didn't start")
+  terminal = Exec.stream(child, :input) else panic("it has no terminal")
+  Game { child, terminal, screen: tui.Pane.new(80, 24, 0) }
+}
+
+pub fn Game.text(self) -> Text { @screen.frame(0).text() }
+
+// Types the keys, and waits for the screen to show `expected`.
+pub fn Game.press(edit self, keys: Str, expected: Str = "") {
+  @terminal.add(keys.bytes)
+  while not @text().contains(expected) {
+    output = tasks.limit_waits(10s, () => @terminal.next()) catch _ { none }
+    _ = @screen.push(output else panic("it didn't show {expected}, but {@text()}"))
+  }
+}
+
+pub fn Game.wait_for_end(edit self) -> exec.StopResult {
+  // Read to the end, since it can't end while the terminal's buffer is full.
+  while tasks.limit_waits(10s, () => @terminal.next()) is some(output) { _ = @screen.push(output) }
+  exec.wait_for_end(@child)
+}
