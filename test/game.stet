@@ -50,3 +50,12 @@ pub fn Game.wait_for_end(edit self) -> exec.StopResult {
   while tasks.limit_waits(10s, () => @terminal.next()) is some(output) { _ = @screen.push(output) }
   exec.wait_for_end(@child)
 }
+
+pub fn Game.kill(edit self) { _ = exec.stop(@child, :kill, 0s) }
+
+pub fn Game.close_terminal(edit self) {
+  _ = @terminal.into_owner()
+  if tasks.limit_waits(10s, () => exec.wait_for_end(@child)) is :timed_out {
+    panic("it didn't end")
+  }
+}

@@ -27,11 +27,34 @@ const turns: List<(Text, Text)> = [
   ("r\r", "NOTHING TO DECLARE"),
 ]
 
+fn finished_patrol(state: Path?) -> Game {
+  var game = Game.start(state)
+  for (keys, expected) in turns { game.press(keys, expected) }
+  game
+}
+
+fn quit(edit game: Game, keys: Str) {
+  game.press(keys)
+  if game.wait_for_end() is not :exited(0) { panic("it didn't end cleanly") }
+}
+
 fn main() {
   io.with_temp_folder(state => {
-    var game = Game.start(state)
-    for (keys, expected) in turns { game.press(keys, expected) }
-    game.press("q")
-    if game.wait_for_end() is not :exited(0) { panic("it didn't end cleanly") }
+    var game = finished_patrol(state)
+    quit(edit game, "q")
+
+    // The report has opened the other petitions, and the last one taken up stays in hand.
+    game = Game.start(state)
+    game.press("p", "Best 7, Nothing to Declare")
+    game.press("jjj\r", "Seized 0/4  Kept 3/5  Disruption 0")
+    quit(edit game, "qy")
+    game = Game.start(state)
+    game.press("", "Petition: The Chandlers")
+    quit(edit game, "qy")
   })
+
+  var unsaved = finished_patrol(none)
+  unsaved.press("", "Not saved")
+  unsaved.press("q", "It isn't saved.")
+  quit(edit unsaved, "y")
 }

@@ -1,0 +1,67 @@
+// Ends the built program, PROGRAM, in each way that a player might, and starts it again.
+import io
+import tasks
+import ./game { Game }
+
+type Exit = ctrl_c | closed_terminal | kill
+
+// Asks about the bicycles, and takes the sketchbook from the Chapel in 1420.
+fn take_the_sketchbook(edit game: Game) {
+  game.press("\r\r\r\x7f1LKH\rj\r", "You take a mason's sketchbook")
+}
+
+fn end(edit game: Game, exit: Exit) {
+  match exit {
+    :ctrl_c => {
+      game.press("\x03")
+      if game.wait_for_end() is not :exited(130) { panic("Ctrl-C didn't end it") }
+    }
+    :closed_terminal => game.close_terminal()
+    :kill => {
+      _ = tasks.sleep(2s)
+      game.kill()
+    }
+  }
+}
+
+fn check_the_sketchbook_is_taken(state: Path) {
+  var game = Game.start(state)
+  game.press("", "Petition: The Town")
+  game.press("\r", "Chapel, 1420 · Odo")
+  game.press("", "Kept 4/5  Disruption 3")
+  game.press("s", "◆  a mason's sketchbook")
+  game.press("n", "Father taught me the hubs")
+  end(edit game, :ctrl_c)
+}
+
+fn save_in(state: Path) -> Path { "{state}/nothing-to-declare/campaign.save" }
+
+fn check_refusal(state: Path, reason: Str) {
+  before = io.read(save_in(state))
+  var game = Game.start(state)
+  if game.wait_for_end() is not :exited(1) { panic("it wasn't refused") }
+
+  // The terminal has wrapped the line, at spaces or not.
+  shown = game.text().replace("\n", "").replace(" ", "")
+  expected = "declare: can't use the save \"{save_in(state).display()}\": {reason}"
+  if shown != expected.replace(" ", "") { panic("it said {game.text()}") }
+
+  if io.read(save_in(state)) != before { panic("the save was touched") }
+}
+
+fn main() {
+  for exit in Exit.all {
+    io.with_temp_folder(state => {
+      var game = Game.start(state)
+      game.press("", "Petition: The Town")
+      check_refusal(state, "another copy of the game is using it")
+      take_the_sketchbook(edit game)
+      end(edit game, exit)
+      check_the_sketchbook_is_taken(state)
+
+      whole = io.read(save_in(state))
+      io.save(save_in(state), whole[..whole.size / 2])
+      check_refusal(state, "it's damaged")
+    })
+  }
+}
