@@ -4,7 +4,7 @@ import ./notebook { Notebook, forgets_nothing, is_in_sight }
 import ./patrol { Patrol }
 import ./report
 import ./street { Direction, Spot }
-import ./timeline { Timeline, is_same_through, may_be_left }
+import ./timeline { Timeline, is_same_through, may_be_left, putting_back_restores }
 import ./town { Era, Object, Petition, Site, Thing }
 
 pub type Command =
@@ -141,22 +141,35 @@ pub fn App.restore(
   best: ByPetition<Int>,
   notebook: Notebook,
 ) -> App {
+  claim if succeeds {
+    result.petition == petition
+      and result.patrol(petition) == in_hand
+      and result.waiting == waiting
+      and result.best == best
+      and result.notebook == notebook
+      and result.page is some(:orders)
+      and result.visit is none
+  }
+
   if waiting[Int(petition)] is not none { fail Flaw.two_patrols }
   if not petition.wishes().all(wish => notebook.knows(wish)) { fail Flaw.forgetful_notebook }
   if not has_traced_its_seizures(in_hand.timeline, notebook) { fail Flaw.untraced_contraband }
-  for other in Petition.all {
-    filed = best[Int(other)]
+  for index, other in Petition.all {
+    invariant every earlier in 0..index {
+      if waiting[earlier] is some(begun) { has_traced_its_seizures(begun.timeline, notebook) }
+    }
+
+    filed = best[index]
     if filed is some(score) and not (other.least <= score <= Thing.all.size) {
       fail Flaw.impossible_report
     }
 
-    patrol = waiting[Int(other)]
     is_locked = other is not :town and best[Int(Petition.town)] is none
-    if is_locked and (other == petition or patrol is not none or filed is not none) {
+    if is_locked and (other == petition or waiting[index] is not none or filed is not none) {
       fail Flaw.locked_petition
     }
 
-    if patrol is some(begun) and not has_traced_its_seizures(begun.timeline, notebook) {
+    if waiting[index] is some(begun) and not has_traced_its_seizures(begun.timeline, notebook) {
       fail Flaw.untraced_contraband
     }
   }
@@ -166,6 +179,11 @@ pub fn App.restore(
 }
 
 fn has_traced_its_seizures(timeline: Timeline, notebook: Notebook) -> Bool {
+  claim never panics
+  claim result == every object: Object {
+    if timeline.is_carried(object) { is_in_sight(object, notebook) }
+  }
+
   Object.all.all(object => notebook.can_find(object) or not timeline.is_carried(object))
 }
 
@@ -433,6 +451,10 @@ pub fn App.obey(edit self, command: Command) {
       @obey_outdoors(command)
     }
   }
+
+  proof if @timeline.whereabouts == (old @timeline).whereabouts {
+    putting_back_restores(@timeline, old @timeline)
+  }
 }
 
 fn App.obey_outdoors(edit self, command: Command) {
@@ -484,6 +506,7 @@ fn App.file_report(edit self) {
   proved require report.is_acceptable(@petition, @timeline)
 
   disruption = report.disrupted(@timeline).size
+  proof report.least_cannot_be_beaten(@petition, @timeline)
   @best[Int(@petition)] = min(@best_filed(@petition) else disruption, disruption)
   @page = :verdict
 }

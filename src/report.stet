@@ -68,6 +68,39 @@ pub fn disrupted(timeline: Timeline) -> List<Thing> {
 pub proof fn least_cannot_be_beaten(petition: Petition, timeline: Timeline) {
   require is_acceptable(petition, timeline)
   claim disrupted(timeline).size >= petition.least
+
+  match petition {
+    :town => least_for_town(timeline)
+    :innkeepers => least_for_innkeepers(timeline)
+    :ringers => least_for_ringers(timeline)
+    :chandlers => least_for_chandlers(timeline)
+    :lacemakers => least_for_lacemakers(timeline)
+  }
+}
+
+proof fn least_for_town(timeline: Timeline) {
+  require is_acceptable(:town, timeline)
+  claim disrupted(timeline).size >= Petition.town.least
+}
+
+proof fn least_for_innkeepers(timeline: Timeline) {
+  require is_acceptable(:innkeepers, timeline)
+  claim disrupted(timeline).size >= Petition.innkeepers.least
+}
+
+proof fn least_for_ringers(timeline: Timeline) {
+  require is_acceptable(:ringers, timeline)
+  claim disrupted(timeline).size >= Petition.ringers.least
+}
+
+proof fn least_for_chandlers(timeline: Timeline) {
+  require is_acceptable(:chandlers, timeline)
+  claim disrupted(timeline).size >= Petition.chandlers.least
+}
+
+proof fn least_for_lacemakers(timeline: Timeline) {
+  require is_acceptable(:lacemakers, timeline)
+  claim disrupted(timeline).size >= Petition.lacemakers.least
 }
 
 pub table Rank | title: Str           | remark: Str {
