@@ -151,6 +151,17 @@ pub fn App.restore(
       and result.visit is none
   }
 
+  // A campaign that has been played is never refused.
+  claim every app: App {
+    if app.petition == petition
+        and app.patrol(petition) == in_hand
+        and app.waiting == waiting
+        and app.best == best
+        and app.notebook == notebook {
+      succeeds
+    }
+  }
+
   if waiting[Int(petition)] is not none { fail Flaw.two_patrols }
   if not petition.wishes().all(wish => notebook.knows(wish)) { fail Flaw.forgetful_notebook }
   if not has_traced_its_seizures(in_hand.timeline, notebook) { fail Flaw.untraced_contraband }

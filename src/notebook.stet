@@ -44,9 +44,26 @@ pub fn Notebook.new() -> Notebook {
 // A notebook's contents, as they're saved.
 pub data Notes { known: Set<Thing>, asked: Set<Thing>, tried: Set<(Object, Site)> }
 
-pub fn Notebook.notes(self) -> Notes { Notes { known: @known, asked: @asked, tried: @tried } }
+spec fn is_complete(notes: Notes) -> Bool {
+  notes.known.has(:bicycles)
+    and (every wish in Petition.town.wishes() { notes.known.has(wish) })
+    and every thing in notes.asked {
+      every earlier: Thing {
+        if is_cause(:thing(earlier), thing) { notes.known.has(earlier) }
+      }
+    }
+}
+
+pub fn Notebook.notes(self) -> Notes {
+  claim is_complete(result)
+
+  Notes { known: @known, asked: @asked, tried: @tried }
+}
 
 pub fn Notebook.restore(notes: Notes) -> Notebook {
+  claim succeeds == is_complete(notes)
+  claim if succeeds { result.notes() == notes }
+
   Notes { known, asked, tried } = notes
   has_briefing = known.has(:bicycles) and Petition.town.wishes().all(wish => known.has(wish))
   has_answers = asked.all(

@@ -78,6 +78,7 @@ pub proof fn least_cannot_be_beaten(petition: Petition, timeline: Timeline) {
   }
 }
 
+// One search for all five petitions takes too long.
 proof fn least_for_town(timeline: Timeline) {
   require is_acceptable(:town, timeline)
   claim disrupted(timeline).size >= Petition.town.least

@@ -9,7 +9,7 @@ import ./history { Whereabouts }
 import ./notebook { Notebook, Notes }
 import ./patrol { Patrol }
 import ./street { Spot }
-import ./timeline { Timeline }
+import ./timeline { Timeline, putting_back_restores }
 import ./town { Era, Petition }
 
 // Objects and petitions are saved by their positions, so their tables have to keep their order.
@@ -30,11 +30,44 @@ fn SavedPatrol.of(patrol: Patrol) -> SavedPatrol {
 }
 
 fn SavedPatrol.restore(self) -> Patrol {
+  claim every patrol: Patrol {
+    if self == SavedPatrol.of(patrol) { succeeds and result == patrol }
+  }
+
   if not @spot.is_walkable() { fail Flaw.off_the_street }
-  Patrol { timeline: Timeline.restore(@whereabouts), era: @era, spot: @spot }
+  timeline = Timeline.restore(@whereabouts)
+  prove every other: Timeline {
+    if other.whereabouts == @whereabouts { other == timeline }
+  } by {
+    if other.whereabouts == @whereabouts { putting_back_restores(other, timeline) }
+  }
+
+  Patrol { timeline, era: @era, spot: @spot }
+}
+
+spec fn records(campaign: Campaign, app: App) -> Bool {
+  campaign.petition == app.petition
+    and campaign.in_hand == SavedPatrol.of(app.patrol(app.petition))
+    and campaign.best == app.best
+    and campaign.notes == app.notebook.notes()
+    and every index in 0..Petition.all.size {
+      match app.waiting[index] {
+        some(patrol) => campaign.waiting[index] == SavedPatrol.of(patrol)
+        none => campaign.waiting[index] is none
+      }
+    }
+}
+
+spec fn is_same_campaign(a: App, b: App) -> Bool {
+  a.petition == b.petition
+    and a.best == b.best
+    and a.notebook == b.notebook
+    and every petition: Petition { a.patrol(petition) == b.patrol(petition) }
 }
 
 fn Campaign.of(app: App) -> Campaign {
+  claim records(result, app)
+
   Campaign {
     petition: app.petition,
     in_hand: SavedPatrol.of(app.patrol(app.petition)),
@@ -45,12 +78,33 @@ fn Campaign.of(app: App) -> Campaign {
 }
 
 fn Campaign.restore(self) -> App {
+  claim every app: App {
+    if records(self, app) { succeeds and is_same_campaign(result, app) }
+  }
+
   var waiting: ByPetition<Patrol> = [none; Petition.all.size]
   for index, saved in @waiting {
+    invariant every app: App {
+      if records(self, app) {
+        every at in 0..index { waiting[at] == app.waiting[at] }
+      }
+    }
+
+    invariant every at in index..Petition.all.size { waiting[at] is none }
+
     if saved is some(patrol) { waiting[index] = patrol.restore() }
   }
 
   App.restore(@petition, @in_hand.restore(), waiting, @best, Notebook.restore(@notes))
+}
+
+// Whatever state a game is in, what's saved of it breaks no rule, and gives back the same campaign.
+// That it also survives being written as text is left to save.tests.
+pub fn comes_back(app: App) -> ProofOnly<Bool> {
+  claim succeeds and result
+
+  back = Campaign.of(app).restore()
+  proof_only(is_same_campaign(back, app))
 }
 
 fn with_checksum(line: [u8]) -> List<u8> { concat([line, "\n{crc.crc32(0, line)}\n"]) }
