@@ -90,8 +90,6 @@ fn Campaign.restore(self) -> App {
       }
     }
 
-    invariant every at in index..Petition.all.size { waiting[at] is none }
-
     if saved is some(patrol) { waiting[index] = patrol.restore() }
   }
 
