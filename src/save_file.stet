@@ -70,7 +70,11 @@ fn lock_folder(folder: Path) {
 }
 
 fn read_if_there(path: Path) -> List<u8>? {
-  io.read(path) catch io.Error { reason: :missing, .. } { none }
+  stat = try io.stat(path)
+
+  // Reading a pipe would hang.
+  if stat.kind is not :file | :folder { fail io.error(path, :not_file) }
+  io.read(path)
 }
 
 pub fn SaveFile.holds(self, contents: [u8]) -> Bool { @attempted is none and @found == contents }

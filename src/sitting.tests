@@ -104,6 +104,13 @@ test "a save that's cut in half, empty or unreadable is refused and left alone" 
   })
 }
 
+test "a save that's a folder is refused" with scenarios {
+  on_machine(() => {
+    scenarios.write_file("{path}/inside", "")
+    expect_refusal("it's a folder")
+  })
+}
+
 test "a second copy is refused while the first runs, and not once that's killed" with scenarios {
   on_machine(() => {
     first = start_game()

@@ -1,4 +1,5 @@
 // Ends the built program, PROGRAM, in each way that a player might, and starts it again.
+import file_details
 import io
 import tasks
 import ./game { Game }
@@ -49,7 +50,15 @@ fn check_refusal(state: Path, reason: Str) {
   if io.read(save_in(state)) != before { panic("the save was touched") }
 }
 
+fn check_a_pipe_is_refused(state: Path) {
+  io.make_folders("{state}/nothing-to-declare")
+  file_details.make_pipe(save_in(state), 0x180)  // rw for its owner
+  var game = Game.start(state)
+  if game.wait_for_end() is not :exited(1) { panic("a pipe wasn't refused") }
+}
+
 fn main() {
+  io.with_temp_folder(state => check_a_pipe_is_refused(state))
   for exit in Exit.all {
     io.with_temp_folder(state => {
       var game = Game.start(state)
