@@ -2,7 +2,9 @@
 
 There are bicycles in Oversoon, and it is 1750. You're a customs officer for time travel. Walk the town in 1420, 1530, 1640 and 1750, ask people who taught them, and trace what's out of place to four smuggled objects.
 
-Seizing an object undoes all that came of it, and the town is fond of its bridge. So borrow honest goods, and leave them where and when they'll do instead. They'll be missed where they were. File your report with everything seized, the town's five wishes kept and as little disrupted as you can.
+Seizing an object undoes all that came of it, and the town is fond of its bridge. So borrow honest goods, and leave them where and when they'll do instead. They'll be missed where they were. File your report with everything seized, the petition's five wishes standing and as little disrupted as you can.
+
+There are five petitions, each with its own wishes and its own best answer. You begin on The Town's, and filing its report opens the other four. Each is a separate patrol, which waits as you left it, and all share one notebook.
 
 ## Playing
 It needs a UTF-8 terminal of at least 80x24.
@@ -19,12 +21,20 @@ It needs a UTF-8 terminal of at least 80x24.
 | `n` | The notebook. `a` to `f` follow a cause, and Left retraces |
 | `s` | The satchel. Open it in a workshop to leave something there |
 | `r` | The report |
+| `p` | The petitions, with your best reports. Enter takes one up, and `x` and then `y` starts it over |
 | `?`, `q` | Your orders, and quit |
 
-`!` is out of place, `✓` stands, `✗` doesn't, `♥` is one of the town's wishes, `◆` is an object and `?` is something to ask about. To begin, press Enter three times, and Nan Spoke will tell you about her bicycles.
+`!` is out of place, `✓` stands, `✗` doesn't, `♥` is one of the petition's wishes, `◆` is an object and `?` is something to ask about. To begin, press Enter three times, and Nan Spoke will tell you about her bicycles.
+
+## Saving
+The game saves as you play, in `$XDG_STATE_HOME/nothing-to-declare/campaign.save`, or else in `~/.local/state/nothing-to-declare/`. If it can't, you can play on, and it says "Not saved" until it can. It won't start if the save is unreadable, damaged or against the rules, or if another copy is using it.
+
+**To begin afresh,** quit the game and remove that folder, or move it away to keep it:
+
+    rm -r "${XDG_STATE_HOME:-$HOME/.local/state}/nothing-to-declare"
 
 ## What's proved
-These hold for every command in every state of the game. The proofs stop at that state, so that it's drawn truly is only tested. They take the story's causes and the town's tables as written.
+These hold for every command in every state of the game. The proofs stop at that state, so that it's drawn truly is only tested. They take the story's causes and the town's tables as written. Those on history, objects and the report hold within each patrol. Taking up a petition or starting one over changes the patrol, as is said under Petitions.
 
 **History**
 - A thing stands if one complete set of its causes remains, and not otherwise.
@@ -37,29 +47,39 @@ These hold for every command in every state of the game. The proofs stop at that
 - No object is ever in a time before the one where it was found, and contraband is only ever in its hiding place or the satchel.
 
 **Asking**
-- Asking about a thing counts for that thing alone, and moves no object. It stays chosen until you step through the list, or leave the workshop or its era.
+- Asking about a thing counts for that thing alone, and moves no object. It stays chosen until you step through the list, or leave the workshop, its era or the patrol.
 - The notebook forgets nothing, and each thing in it is listed at its workshop. Once you've asked about them all, you've traced all the contraband.
 - Contraband isn't listed in its workshop, and can't be seized, until an answer has named it. A substitute counts as found just when you've left it at that very site.
 
 **The report**
-- A report is acceptable just when all the contraband is seized and every wish stands, and then nothing out of place is left. Filing one that's acceptable gets a verdict, and nothing else does.
-- Disruption counts, once each, the honest things that differ from the town as it was found. No acceptable report has less than the least that the game names.
+- A report is acceptable just when all the contraband is seized and every wish of the petition in hand stands, and then nothing out of place is left. Filing one that's acceptable gets a verdict, and nothing else does.
+- Disruption counts, once each, the honest things that differ from the town as it was found. No acceptable report has less than the least that the game names for its petition.
+
+**Petitions**
+- Nothing happens to a patrol that isn't in hand, unless you start it over. Taking it up gives you its town, place and era just as you left them, and its wishes are then in the notebook.
+- Only `x` on the list and then `y` starts a patrol over, and just the chosen one. It's then at the Wheelyard in 1750, in the town as found.
+- Only The Town can be played until its report is filed, and the others then stay open.
+- Only filing changes a best report, and it keeps the lesser disruption.
+- What's picked out to be saved from any game passes the save's rules, and gives back the same petition in hand, five patrols, best reports and notebook. Writing that as text, and to the disk, is only tested.
+- A save that's accepted meets the rules above on where objects can be, on tracing contraband and on locked petitions.
 
 **Commands**
 - No command panics or hangs. The chosen item is always in its list, and the notebook is always open at something that it knows.
-- The game only quits at `q` on the verdict, or at `y` when it asks. Ctrl-C and signals are handled outside the game.
+- The game only quits at `q` on the verdict while no save has failed since the last good one, or at `y` when it asks. Ctrl-C and signals are handled outside the game.
 
 ## What's only tested
 Most of these tests play drawn patrols, and compare them with a slow model of the rules.
-- The least disruption can be reached, and the job can be finished after any earlier play. That includes walking to every door.
+- Each petition's least disruption can be reached, and the job can be finished after any earlier play. That includes walking to every door.
 - The marks, lists, accounts and counts on the screens agree with history. No screen names contraband too soon, and no list of causes names a substitute too soon. In the picture, the houses and thirteen of the sights are checked.
 - The story's words name nothing that may be missing, except in a hint. A hint that could be about several causes names them all. What the sentences mean isn't checked.
-- The screens fit in 80x24, and in a smaller window no key plays the game. The report and the verdict, with its rank, are read for every way to finish with the goods where they matter or in the satchel.
+- The screens fit in 80x24, and in a smaller window no key plays the game. The report and the verdict, with its rank, are read for every way to finish each petition with the goods where they matter or in the satchel. No verdict names something that's missing, except as lost.
 - The marker and the answer on the screen are those of the chosen thing, and the arrows and the notebook carry on from it.
 - What the other keys do, and that keys reach the game from a terminal. test/run.stet plays a whole patrol in the built program.
+- A save reads back as it was written, and is refused if it's cut short or has any one bit changed. A power cut during a save leaves the old one or the new.
+- Quitting, Ctrl-C, a closed terminal and a kill after a second lose nothing, a second copy is refused, and "Not saved" comes and goes with a failing disk. src/sitting.tests tries these on a simulated machine, and test/sittings.stet tries the endings and refusals in the built program.
 
 ## What's checked as it runs
 Drawing isn't proved free of panics. Its arithmetic and indexes are checked as it runs. That each cause is earlier than its effect is checked when the program is built.
 
 ## The code
-src/town.stet names everything, and src/story/ has the causes and the words, which spoil the puzzle. src/history.stet, src/timeline.stet and src/report.stet are the rules. src/app.stet obeys the player, and src/screens/ draws. For tests, src/model.tests has the model, src/player.tests plays by the game's commands and src/reader.tests reads the screen.
+src/town.stet names everything, and src/story/ has the causes and the words, which spoil the puzzle. src/history.stet, src/timeline.stet and src/report.stet are the rules. src/app.stet obeys the player, and src/screens/ draws. src/save.stet is the save's format, src/save_file.stet keeps it on the disk, and src/sitting.stet decides when. For tests, src/model.tests has the model, src/player.tests plays by the game's commands and src/reader.tests reads the screen.
