@@ -1,6 +1,5 @@
 // What's saved of a game: a line of JSON, and then a line with its checksum. History isn't saved,
 // since it follows from where the objects are.
-import arrays
 import crc
 import json { Json }
 import ./app { App, ByPetition }
@@ -68,10 +67,12 @@ spec fn is_same_campaign(a: App, b: App) -> Bool {
 fn Campaign.of(app: App) -> Campaign {
   claim records(result, app)
 
+  var waiting: ByPetition<SavedPatrol> = [none; Petition.all.size]
+  for index, patrol in app.waiting { waiting[index] = patrol.map(SavedPatrol.of) }
   Campaign {
     petition: app.petition,
     in_hand: SavedPatrol.of(app.patrol(app.petition)),
-    waiting: arrays.map(app.waiting, patrol => patrol.map(SavedPatrol.of)),
+    waiting,
     best: app.best,
     notes: app.notebook.notes(),
   }
