@@ -39,3 +39,4 @@ Rules 1 to 8 hold within each petition's patrol. Starting a petition over begins
 - Quitting asks first, and says whether the patrol is saved. It doesn't ask at Ctrl-C, or on the verdict if the patrol is saved. Ctrl-H doesn't go back.
 - A save that fails is tried again until one succeeds. The game never saves over a file that it hasn't read, such as one that turns up after it has started. It says "Not saved" instead.
 - While the window is smaller than 80x24, the patrol waits and the game's keys do nothing. Ctrl-C still quits.
+- A game that ends unsaved prints one line that says why, and exits as it otherwise would.
