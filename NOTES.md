@@ -1,8 +1,7 @@
 # Notes
 
 ## Open questions
-- Should coming back to a petition put the officer back inside a workshop? Here it's the street outside, as at the next sitting.
-- Should `x` also take up the petition that it starts over? Here the one in hand stays in hand.
+- Should `u` take the officer back in time, or refuse? It's to work "wherever I've wandered since", but undoing a move of 1420 while standing in 1750 could change 1750, against rule 1. Here, just when an undo would break that rule, the officer first goes to the move's year.
 
 ## Rules that must always hold
 Rules 1 to 8 hold within each petition's patrol. Starting a petition over begins a new patrol.
@@ -19,6 +18,8 @@ Rules 1 to 8 hold within each petition's patrol. Starting a petition over begins
 10. A worse report never replaces a better, and a petition that has opened stays open.
 11. Quitting, Ctrl-C and closing the terminal lose nothing that can be saved. Being killed loses at most the last second, and never spoils the save.
 12. A save that's unreadable, damaged, against the rules or in use by another copy is refused, and left untouched.
+13. After an undo, every object and all of history are exactly as they were before that move.
+14. An undo never touches another petition's patrol.
 
 ## Other rules
 - Disruption is the number of honest things that differ from the town as it was found: one for each that's lost, and one for each that's new, even if it's a wish.
@@ -30,12 +31,17 @@ Rules 1 to 8 hold within each petition's patrol. Starting a petition over begins
 - In a workshop, the marker goes to the top of the list after the officer takes an object or goes to another era. The key for the present era does nothing.
 - The officer can ask about anything in the notebook, even if it no longer stands or never did. The notebook forgets nothing, and always shows the present state of history.
 - Honest goods can be left in any workshop of their own era or a later one, and the satchel has no limit. One that's left in the wrong place, or kept, supports nothing.
+- `u` undoes the latest take or leave that hasn't been undone, with no limit and no redo. It works in the street, in a workshop and on the page of changes. The notebook and the best reports stay as they are.
+- An undo leaves the officer in the same place, and in the same era unless it would change what stands by then. In that case it first does what the key for the move's era does, and the page of changes says so.
+- In a workshop, what's chosen stays chosen through an undo, unless the era changes or it's the object that returns to the satchel. Then the marker goes to the top.
+- The moves are forgotten at the end of a sitting, on taking up another petition and on starting over the one in hand. Starting another over keeps them, and so does filing.
+- With no move left, "Nothing to undo" takes the place of the bottom row's key help until the game's next key, which works as usual.
 - When there's no bridge there's a ferry, so no change cuts off part of the town.
 - The best rank needs the petition's least disruption, and the middle one allows four more. The patrol can go on after a report is filed.
 - A wish that never happened in the town as found is asked for, and not asked to be kept. The header still counts it under Kept.
 - No verdict speaks of something as standing when it doesn't. Each of The Town's says that the other four petitions are open.
-- The list of petitions opens at the one in hand. Enter on that one only shows its orders. Taking up another adds its wishes to the notebook, unasked, and puts the officer in the street.
-- `x` does nothing on a locked petition. Its question goes back to the list, whether it's answered by `y` or Esc. Starting over keeps the notebook.
+- The list of petitions opens at the one in hand. Enter on that one only shows its orders. Taking up another adds its wishes to the notebook, unasked, and puts the officer in the street, even if it was put down inside a workshop.
+- `x` does nothing on a locked petition. Its question goes back to the list, whether it's answered by `y` or Esc. Starting over keeps the notebook, and doesn't take the petition up.
 - Quitting asks first, and says whether the patrol is saved. It doesn't ask at Ctrl-C, or on the verdict if the patrol is saved. Ctrl-H doesn't go back.
 - A save that fails is tried again until one succeeds. The game never saves over a file that it hasn't read, such as one that turns up after it has started. It says "Not saved" instead.
 - While the window is smaller than 80x24, the patrol waits and the game's keys do nothing. Ctrl-C still quits.
