@@ -1,5 +1,6 @@
 // The state of a game, and what each of the player's commands does to it.
 import ./flaw { Flaw }
+import ./move { Move }
 import ./notebook { Notebook, forgets_nothing, is_in_sight }
 import ./patrol { Patrol }
 import ./report
@@ -12,6 +13,7 @@ pub type Command =
   | stride(Direction)
   | travel(Era)
   | act
+  | undo
   | back
   | satchel
   | notebook
@@ -30,8 +32,14 @@ pub data Visit { site: Site, chosen: Item? }
 // One row of that list.
 pub type Item = thing(Thing) | object(Object)
 
-// An object has been moved at a site, and these things have come or gone because of it.
-pub data Ripple { object: Object, site: Site, things: List<Thing> }
+// A move has been made or undone, and these things have come or gone because of it. `has_traveled`
+// is whether the officer had to go back to the move's era to undo it.
+pub data Ripple {
+  move: Move,
+  things: List<Thing>,
+  is_undo: Bool = false,
+  has_traveled: Bool = false,
+}
 
 // The notebook is open at a thing, which was reached by following causes from those in `trail`.
 pub data Reading { thing: Thing, trail: List<Thing> = [] }
@@ -52,12 +60,14 @@ pub type Page =
 pub type ByPetition<T> = [T?; Petition.all.size]
 
 // The timeline, the era and the spot are the patrol for the petition in hand. `waiting` has the
-// others that have been begun, and `best` the least disruption that has been filed.
+// others that have been begun, and `best` the least disruption that has been filed. `moves` has the
+// takes and leaves that can still be undone, with the latest last.
 pub type App {
   pub readonly petition: Petition = :town,
   pub readonly timeline: Timeline,
   pub readonly era: Era,
   pub readonly spot: Spot,
+  pub readonly moves: List<Move> = [],
   pub readonly waiting: ByPetition<Patrol> = [none; Petition.all.size],
   pub readonly best: ByPetition<Int> = [none; Petition.all.size],
   pub readonly notebook: Notebook = Notebook.new(),
@@ -292,6 +302,11 @@ spec fn leaves(app: App, command: Command, object: Object) -> Bool {
     and may_be_left(object, visit.site)
 }
 
+// u, where it works and while there's a move left.
+spec fn undoes(app: App, command: Command) -> Bool {
+  command is :undo and app.page is none | some(:ripple(_)) and not app.moves.is_empty()
+}
+
 // Enter, on the row of a petition that's open and isn't in hand.
 spec fn takes_up(app: App, command: Command, petition: Petition) -> Bool {
   command is :act
@@ -358,7 +373,8 @@ pub fn App.obey(edit self, command: Command) {
     if (old self).is_open(petition) { @is_open(petition) }
   }
 
-  // Only taking or leaving moves an object, and only between the satchel and where the officer is.
+  // Apart from an undo, only taking or leaving moves an object, and only between the satchel and
+  // where the officer is.
   claim every object: Object {
     (was, now) = ((old @timeline).site_of(object), @timeline.site_of(object))
     if takes(old self, command, object) {
@@ -366,24 +382,40 @@ pub fn App.obey(edit self, command: Command) {
     } else if leaves(old self, command, object) {
       now is some(site) and site == old @site()
     } else {
-      now == was or not carries_on(old self, command)
+      now == was
+        or not carries_on(old self, command)
+        or undoes(old self, command) and (old @moves).last()?.object == object
     }
   }
 
   claim if @timeline.whereabouts == old @timeline.whereabouts { @timeline == old @timeline }
 
-  // Nothing changes in the year that the officer is standing in, or before it.
+  // Nothing changes in the year that the officer is standing in, or before it. An undo may take the
+  // officer to another year first.
   claim if carries_on(old self, command) {
-    is_same_through(old @era.year, @timeline.history, old @timeline.history)
+    era = if undoes(old self, command) { @era } else { old @era }
+    is_same_through(era.year, @timeline.history, old @timeline.history)
   }
 
-  // A move opens the page of changes, which has all that came or went and nothing else.
+  // It does so just if it has to, and then goes to the year of the move.
+  claim if undoes(old self, command) and (old @moves).last() is some(move) {
+    can_stay = is_same_through(old @era.year, @timeline.history, old @timeline.history)
+    @spot == old @spot and @era == if can_stay { old @era } else { move.site.era }
+  }
+
+  // A move or an undo opens the page of changes, which has all that came or went and nothing else.
   claim every object: Object {
     if carries_on(old self, command)
         and @timeline.site_of(object) != (old @timeline).site_of(object) {
       @page is some(:ripple(ripple))
-        and ripple.object == object
-        and ripple.site == old @site()
+        and ripple.move.object == object
+        and ripple.is_undo == undoes(old self, command)
+        and ripple.has_traveled == (@era != old @era)
+        and (if ripple.is_undo {
+          ripple.move == (old @moves).last()
+        } else {
+          ripple.move.site == old @site() and ripple.move.is_take == @timeline.is_carried(object)
+        })
         and every thing: Thing {
           ripple.things.has(thing) == (@timeline.stands(thing) != (old @timeline).stands(thing))
         }
@@ -426,18 +458,29 @@ pub fn App.obey(edit self, command: Command) {
       }
   }
 
-  // The officer stays in a workshop and its era until told to go back, travel or change patrols.
+  // The officer stays in a workshop and its era until told to go back, travel or change patrols, or
+  // to undo a move that can't be undone from that era.
   claim if old @visit is some(visit) and @visit?.site != visit.site {
-    old @page is none and command is :back | :travel(_) or not carries_on(old self, command)
+    old @page is none and command is :back | :travel(_)
+      or not carries_on(old self, command)
+      or undoes(old self, command) and @era != old @era and @visit?.site == @site()
   }
 
-  // What's chosen stays so until the officer steps through the list, goes away or takes it.
+  // What's chosen stays so until the officer steps through the list, goes away or takes it,
+  // or undoes leaving it.
   claim if not (command is :step(_) and old @page is none)
       and @visit?.site == (old @visit)?.site
       and not (any object: Object { takes(old self, command, object) }) {
     @chosen() == old @chosen()
       // An object that's left in an empty workshop is all that there is to choose.
-      or old @chosen() is none and any object: Object { leaves(old self, command, object) }
+      or old @chosen() is none and (any object: Object { leaves(old self, command, object) })
+      or undoes(old self, command)
+        and (old @moves).last() is some(move)
+        and if move.is_take {
+          old @chosen() is none and @chosen() == Item.object(move.object)
+        } else {
+          old @chosen() == Item.object(move.object)
+        }
   }
 
   match (command, @page) {
@@ -449,6 +492,7 @@ pub fn App.obey(edit self, command: Command) {
     (:petitions, some(:petitions(_))) => @page = none
     (:back, some(:starting_over(petition))) => @page = :petitions(petition)
     (:back, some(_)) => @page = none
+    (:undo, none | some(:ripple(_))) => @undo()
     (:quit, _) => @page = :resignation
     (:satchel, _) => @page = :satchel(0)
     (:notebook, _) => @page = :notebook(Reading { thing: @thing_in_view() })
@@ -474,7 +518,7 @@ fn App.obey_outdoors(edit self, command: Command) {
   match command {
     :step(direction) => @spot = @spot.step(direction)
     :stride(direction) => @spot = @spot.stride(direction)
-    :travel(era) => @era = era
+    :travel(era) => @travel(era)
     :act => if @site() is some(site) { @enter(site) }
     else => {}
   }
@@ -488,7 +532,7 @@ fn App.obey_indoors(edit self, command: Command, visit: Visit) {
       listed = @items_at(visit.site)
       @visit = Visit { ..visit, chosen: listed[next_row(row, direction, listed.size)] }
     }
-    :travel(era) => if era != visit.site.era { @enter(Site { ..visit.site, era }) }
+    :travel(era) => @travel(era)
     :act => match visit.chosen {
       some(:thing(thing)) => @notebook.ask_about(thing)
       some(:object(object)) => @pick_up(object, visit.site)
@@ -541,6 +585,7 @@ fn App.take_up(edit self, petition: Petition) {
   @waiting[Int(@petition)] = current
   @waiting[Int(petition)] = none
   (@petition, @timeline, @era, @spot, @visit) = (petition, next.timeline, next.era, next.spot, none)
+  @moves = []
   @notebook.note(petition.wishes())
 }
 
@@ -550,6 +595,7 @@ fn App.start_over(edit self, petition: Petition) {
   if petition == @petition {
     fresh = Patrol.new()
     (@timeline, @era, @spot, @visit) = (fresh.timeline, fresh.era, fresh.spot, none)
+    @moves = []
   }
 }
 
@@ -594,7 +640,7 @@ fn App.leave(edit self, object: Object, site: Site) {
   var changed = copy @timeline
   changed.leave(object, site) catch _ { return }  // The satchel's page already shows the reason.
   @notebook.note_left(object, site)
-  @change_history(changed, object, site)
+  @make(Move { object, site, is_take: false }, changed)
 }
 
 fn App.pick_up(edit self, object: Object, site: Site) {
@@ -602,21 +648,44 @@ fn App.pick_up(edit self, object: Object, site: Site) {
 
   var changed = copy @timeline
   changed.pick_up(object, site) catch _ { panic("only objects that are here are listed") }
-  @change_history(changed, object, site)
+  @make(Move { object, site, is_take: true }, changed)
 }
 
-// Takes up the timeline in which an object has been moved at a site, and shows what that changed.
-fn App.change_history(edit self, take changed: Timeline, object: Object, site: Site) {
-  proved require @site() == site
+fn App.make(edit self, move: Move, take changed: Timeline) {
+  @moves.push(move)
+  @change_history(Ripple { move, things: changed.differences(@timeline) }, changed)
+}
+
+fn App.undo(edit self) {
+  move = @moves.last() else return
+  changed = move.undone(@timeline)
+  things = changed.differences(@timeline)
+
+  // Nothing may change in the year that the officer is standing in, or before it.
+  has_traveled = things.any(thing => thing.year <= @era.year)
+  if has_traveled { @travel(move.site.era) }
+  _ = @moves.pop()
+  @change_history(Ripple { move, things, is_undo: true, has_traveled }, changed)
+}
+
+// Takes up the timeline in which an object has been moved, and shows what that changed.
+fn App.change_history(edit self, take ripple: Ripple, take changed: Timeline) {
   proved require every other: Object {
     if changed.is_carried(other) { is_in_sight(other, @notebook) }
   }
 
-  things = changed.differences(@timeline)
   @timeline = changed
-  @notebook.note(things)
-  @page = :ripple(Ripple { object, site, things })
-  @visit = Visit.new(site, @timeline, @notebook, keeping: @visit?.chosen)
+  @notebook.note(ripple.things)
+  @page = :ripple(ripple)
+  if @visit is some(visit) {
+    @visit = Visit.new(visit.site, @timeline, @notebook, keeping: visit.chosen)
+  }
+}
+
+// An officer who's in a workshop stays in it.
+fn App.travel(edit self, era: Era) {
+  if era == @era { return }
+  if @visit is some(visit) { @enter(Site { ..visit.site, era }) } else { @era = era }
 }
 
 fn App.enter(edit self, site: Site) {

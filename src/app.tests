@@ -1,3 +1,4 @@
+import ./history { Whereabouts }
 import ./model
 import ./player { Deed }
 import ./town { Place }
@@ -43,18 +44,33 @@ test "wherever objects have been moved, the job can be finished with the least d
   expect model.disruption(app.timeline.whereabouts) == Petition.town.least
 }
 
+// Where the objects should be, and where they were before each move that can be undone.
+data Expected { now: Whereabouts = model.as_found(), past: List<Whereabouts> = [] }
+
+fn Expected.move(edit self, object: Object, to: Site?) {
+  if @now[Int(object)] == to { return }
+  @past.push(@now)
+  @now[Int(object)] = to
+}
+
+fn Expected.undo(edit self) {
+  if @past.pop() is some(before) { @now = before }
+}
+
 test "a patrol moves the objects that the player means to, and history follows the model" (
   deeds: List<Deed>,
 ) {
-  var app = App.new(), expected = model.as_found()
+  var app = App.new(), expected = Expected {}
   for deed in deeds {
     is_asked_to_start_over = app.page == Page.starting_over(app.petition)
+    can_undo_here = app.page is none | some(:ripple(_))
     player.carry_out(edit app, deed)
     match deed {
-      :fetch(object) => expected[Int(object)] = none
+      :fetch(object) => expected.move(object, none)
       :place(object, choice) => {
         sites = model.sites_that_matter(object)
-        expected[Int(object)] = sites[Int(choice) % sites.size]
+        expected.move(object, none)
+        expected.move(object, sites[Int(choice) % sites.size])
       }
       :dump(object, site) => {
         is_allowed = if object.is_contraband {
@@ -63,17 +79,29 @@ test "a patrol moves the objects that the player means to, and history follows t
           site.era.year >= object.era.year
         }
 
-        expected[Int(object)] = if is_allowed { site } else { none }
+        expected.move(object, none)
+        if is_allowed { expected.move(object, site) }
       }
+      :undo => expected.undo()
+      :press(:undo) if can_undo_here => expected.undo()
       // What Enter does depends on the screen, and is proved of `obey`.
-      :press(:act) => expected = copy app.timeline.whereabouts
-      :press(:yes) if is_asked_to_start_over => expected = model.as_found()
+      :press(:act) => for object in Object.all {
+        expected.move(object, app.timeline.site_of(object))
+      }
+      :press(:yes) if is_asked_to_start_over => expected = Expected {}
       :press(_) | :visit(_) | :ask_a_lead(_) => {}
     }
 
-    expect app.timeline.whereabouts == expected
-    expect Thing.all.all(thing => app.timeline.stands(thing) == model.survives(thing, expected))
+    expect app.timeline.whereabouts == expected.now
+    expect Thing.all.all(thing => app.timeline.stands(thing) == model.survives(thing, expected.now))
   }
+
+  while expected.past.pop() is some(before) {
+    player.undo(edit app)
+    expect app.timeline.whereabouts == before
+  }
+
+  expect app.timeline == Timeline.new() and app.moves.is_empty()
 }
 
 test "contraband can still be traced after its invention has vanished" {
@@ -172,4 +200,76 @@ test "taking up the petition in hand only shows its orders" {
   expect app.page == :orders
   app.obey(:act)
   expect app == before
+}
+
+test "an undo that would change the officer's own past goes back to the move's era first" (
+  deeds: List<Deed>,
+  object: Object,
+  site: Site,
+  is_inside: Bool,
+) {
+  var app = player.after(deeds)
+  player.carry_out(edit app, :dump(object, object.home()))
+  before = app.timeline
+  player.pick_up(edit app, object)
+  player.go_into(edit app, site)
+  if not is_inside { app.obey(:back) }
+  changes_the_past = Thing.all.any(
+    thing => thing.year <= site.era.year
+      and model.survives(thing, before.whereabouts)
+        != model.survives(thing, app.timeline.whereabouts)
+  )
+
+  var by_hand = copy app
+  if changes_the_past { by_hand.obey(:travel(object.era)) }
+  era = by_hand.era
+  by_hand.obey(:undo)
+  app.obey(:undo)
+  expect app.timeline == before and app.era == era and app.spot == street.door(site.place)
+  expect (app.visit is not none) == is_inside
+  expect app.visit == by_hand.visit and app.notebook == by_hand.notebook
+}
+
+test "an undo keeps what's chosen in a workshop, unless it takes that away" {
+  chapel = Object.sketchbook.home()
+  var app = App.new()
+  player.carry_out(edit app, :dump(:bees, chapel))
+  for command in [Command.back, :step(:north)] { app.obey(command) }
+  expect app.chosen() == Item.object(:bees)
+  app.obey(:undo)
+  expect app.visit == Visit { site: chapel, chosen: :thing(:chapel) }
+
+  for command in [Command.back, :step(:north), :undo] { app.obey(command) }
+  expect app.timeline == Timeline.new() and app.chosen() == Item.object(:handbell)
+}
+
+test "u does nothing on the other pages" {
+  var app = App.new()
+  solve(edit app)
+  openings: List<List<Command>> = [
+    [:satchel],
+    [:notebook],
+    [:report],
+    [:orders],
+    [:petitions],
+    [:quit],
+    [:petitions, :start_over],
+    [:report, :act],
+  ]
+
+  for command in openings[each(0..openings.size)] { app.obey(command) }
+  before = app
+  app.obey(:undo)
+  expect app == before
+}
+
+test "starting a petition over forgets the moves just if it's in hand" {
+  petition = each(Petition.town, Petition.ringers)
+  var app = player.starting(:ringers)
+  for object in [Object.bees, :grease] { player.pick_up(edit app, object) }
+  player.choose_petition(edit app, petition)
+  for command in [Command.start_over, :yes] { app.obey(command) }
+  player.undo(edit app)
+  expect (app.page is some(:ripple(_))) == (petition is :town)
+  expect app.timeline.displaced() == if petition is :town { [Object.bees] } else { [] }
 }

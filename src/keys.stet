@@ -17,6 +17,7 @@ pub table command(key: Key, mods: Mods) -> Command? {
   :char('4')            | :plain           => :travel(:georgian)
   :enter or :char(' ')  | :plain           => :act
   :escape or :backspace | :plain           => :back
+  :char('u')            | :plain           => :undo
   :char('s')            | :plain           => :satchel
   :char('n')            | :plain           => :notebook
   :char('a')            | :plain           => :follow(0)
@@ -34,9 +35,11 @@ pub table command(key: Key, mods: Mods) -> Command? {
   else                                     => none
 }
 
-// Only Enter and Space act, so no other key can move an object or file the report.
+// Only Enter and Space act and only u undoes, so no other key can move an object or file the
+// report.
 claim every key: Key, mods: Mods {
   (command(key, mods) is some(:act)) == (key is :enter | :char(' ') and mods is :plain)
+    and (command(key, mods) is some(:undo)) == (key is :char('u') and mods is :plain)
 }
 
 // Only q and y can end a patrol.

@@ -29,6 +29,7 @@ const typed: List<(Char, Command)> = [
   ('e', :follow(4)),
   ('f', :follow(5)),
   (' ', :act),
+  ('u', :undo),
   ('n', :notebook),
   ('s', :satchel),
   ('r', :report),

@@ -66,6 +66,12 @@ pub fn leave(edit app: App, object: Object, site: Site) {
   choose(edit app, app.timeline.displaced().find(object))
 }
 
+// Closes any page on which u does nothing, and presses it.
+pub fn undo(edit app: App) {
+  while app.page is some(page) and page is not :ripple(_) { app.obey(:back) }
+  app.obey(:undo)
+}
+
 // Opens the list of petitions, with this one chosen.
 pub fn choose_petition(edit app: App, petition: Petition) {
   go_outside(edit app)
@@ -146,6 +152,7 @@ pub type Deed =
   | fetch(Object)
   | place(Object, choice: u8)  // at one of the sites where it matters
   | dump(Object, Site)         // If that's refused, it stays in the satchel.
+  | undo
 
 pub fn carry_out(edit app: App, deed: Deed) {
   match deed {
@@ -164,6 +171,7 @@ pub fn carry_out(edit app: App, deed: Deed) {
       fetch(edit app, object)
       leave(edit app, object, site)
     }
+    :undo => undo(edit app)
   }
 }
 

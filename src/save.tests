@@ -1,7 +1,7 @@
 import ./player { Deed }
 import ./town { Object, Site, Thing }
 
-test "a campaign comes back as it was, at its orders and in the street" (
+test "a campaign comes back as it was, at its orders, in the street and with no moves" (
   is_open: Bool,
   turns: List<(Petition, Deed)>,
 ) {
@@ -12,9 +12,13 @@ test "a campaign comes back as it was, at its orders and in the street" (
   }
 
   restored = decode(encode(app))
-  player.go_outside(edit app)
-  app.obey(:orders)
-  expect restored == app
+  expect restored.petition == app.petition
+    and restored.patrol(app.petition) == app.patrol(app.petition)
+  expect restored.waiting == app.waiting
+    and restored.best == app.best
+    and restored.notebook == app.notebook
+  expect restored.page == :orders and restored.visit is none and restored.moves.is_empty()
+  expect restored.is_saved and restored.has_quit == app.has_quit
 }
 
 // The Town has been filed, and the Ringers have had the spinner seized.

@@ -13,8 +13,7 @@ fn two_moments() -> (App, App) {
   first = player.starting(:ringers)
   var second = copy first
   player.pick_up(edit second, :bees)
-  player.go_outside(edit second)
-  second.obey(:orders)
+  player.take_up(edit second, :town)  // which forgets the move, as a save does
   (first, second)
 }
 

@@ -52,7 +52,7 @@ test "a window that's too small neither takes an object nor gives up the patrol"
   expect type_into(edit session, edit app, "") == before
 }
 
-const some_keys = "\r hjklHJKL1234snrpxqy?"
+const some_keys = "\r hjklHJKL1234usnrpxqy?"
 
 test "a key reaches the game just if the game can be seen, however the window is resized" (
   deeds: List<Deed>,

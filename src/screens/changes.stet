@@ -1,21 +1,26 @@
 // Shows how history has changed.
 import extra/tui { Frame }
 import /src/app { App, Ripple }
+import /src/move { Move }
 import /src/story/petitioners
 import /src/town { Era, Thing }
 import ./dossier
 import ./paint { run }
 
 pub fn draw_ripple(edit frame: Frame, app: App, ripple: Ripple) {
-  object = ripple.object
-  is_carried = app.timeline.is_carried(object)
-  verb = match (is_carried, object.is_contraband) {
-    (true, true) => "confiscate"
-    (true, false) => "take"
-    (false, _) => if ripple.site == object.home() { "put back" } else { "leave" }
+  Move { object, site, .. } = ripple.move
+  (make, making) = verbs(ripple.move)
+  verb = if ripple.is_undo { "undo {making}" } else { "{make}" }
+  frame.put(1, 2, "You {verb} {object.title} at {site}.", paint.strong)
+  if ripple.has_traveled {
+    frame.put(
+      1,
+      3,
+      "You've gone back to {site.era.year} to do it, since you can't change your own past.",
+      paint.notice,
+    )
   }
 
-  frame.put(1, 2, "You {verb} {object.title} at {ripple.site}.", paint.strong)
   if ripple.things.is_empty() {
     frame.put(1, 4, "The years go by just as they did. Nothing changes.", paint.plain)
   } else {
@@ -28,6 +33,16 @@ pub fn draw_ripple(edit frame: Frame, app: App, ripple: Ripple) {
     ("✗", "now doesn't"),
     ("♥", "{petitioners.whose(app.petition)} wish"),
   ])
+}
+
+fn verbs(move: Move) -> (Str, Str) {
+  if move.is_take {
+    if move.object.is_contraband { ("confiscate", "confiscating") } else { ("take", "taking") }
+  } else if move.site == move.object.home() {
+    ("put back", "putting back")
+  } else {
+    ("leave", "leaving")
+  }
 }
 
 // Lists the things in a column for each era. Nothing can have changed by the first.

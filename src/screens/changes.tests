@@ -1,3 +1,4 @@
+import /src/app { Command }
 import /src/model
 import /src/player { Deed }
 import /src/reader { expect_by_era, screen_of }
@@ -15,7 +16,13 @@ fn expect_changes(before: App, after: App, heading: Str) {
   if not changed.is_empty() { expect_by_era(lines[4..23], changed, after) }
 }
 
-test "taking and leaving an object shows all that came or went, in any history" (
+fn expect_undo(take app: App, heading: Str) {
+  before = app
+  app.obey(:undo)
+  expect_changes(before, app, heading)
+}
+
+test "taking, leaving and undoing either show all that came or went, in any history" (
   deeds: List<Deed>,
   choice: u8,
 ) {
@@ -26,6 +33,8 @@ test "taking and leaving an object shows all that came or went, in any history" 
       player.pick_up(edit after, object)
       verb = if object.is_contraband { "confiscate" } else { "take" }
       expect_changes(app, after, "You {verb} {object.title} at {site}.")
+      making = if object.is_contraband { "confiscating" } else { "taking" }
+      expect_undo(after, "You undo {making} {object.title} at {site}.")
     }
 
     var carrying = copy app
@@ -36,15 +45,29 @@ test "taking and leaving an object shows all that came or went, in any history" 
     player.leave(edit after, object, site)
     verb = if site == object.home() { "put back" } else { "leave" }
     expect_changes(carrying, after, "You {verb} {object.title} at {site}.")
+    making = if site == object.home() { "putting back" } else { "leaving" }
+    expect_undo(after, "You undo {making} {object.title} at {site}.")
   }
+}
+
+test "the page says when an undo has taken the officer back in time" {
+  era = each(Era.all)
+  var app = App.new()
+  player.pick_up(edit app, :sketchbook)
+  for command in [Command.back, :travel(era), :undo] { app.obey(command) }
+  expect screen_of(app).lines()[3]
+    == if era is :medieval {
+      ""
+    } else {
+      " You've gone back to 1420 to do it, since you can't change your own past."
+    }
 }
 
 test "the page would fit if everything after 1420 changed at once" {
   things = Thing.all.filter(thing => thing.year > 1420)
   var frame = Frame.new((paint.columns, paint.rows))
   draw_ripple(edit frame, App.new(), Ripple {
-    object: :spinner,
-    site: Object.spinner.home(),
+    move: Move { object: :spinner, site: Object.spinner.home(), is_take: true },
     things,
   })
 
