@@ -73,6 +73,7 @@ pub type App {
   pub readonly notebook: Notebook = Notebook.new(),
   pub readonly visit: Visit? = none,
   pub readonly page: Page? = :orders,
+  pub readonly had_nothing_to_undo: Bool = false,  // true until the next command
   pub readonly is_saved: Bool = true,  // false from when a save fails until one succeeds
   pub readonly has_quit: Bool = false,
 }
@@ -302,9 +303,13 @@ spec fn leaves(app: App, command: Command, object: Object) -> Bool {
     and may_be_left(object, visit.site)
 }
 
-// u, where it works and while there's a move left.
+// u, in the street, in a workshop or on the page of changes.
+spec fn asks_to_undo(app: App, command: Command) -> Bool {
+  command is :undo and app.page is none | some(:ripple(_))
+}
+
 spec fn undoes(app: App, command: Command) -> Bool {
-  command is :undo and app.page is none | some(:ripple(_)) and not app.moves.is_empty()
+  asks_to_undo(app, command) and not app.moves.is_empty()
 }
 
 // Enter, on the row of a petition that's open and isn't in hand.
@@ -422,6 +427,12 @@ pub fn App.obey(edit self, command: Command) {
     }
   }
 
+  // Where u undoes nothing, it changes nothing, and says so just if it's for want of a move.
+  claim @had_nothing_to_undo == (asks_to_undo(old self, command) and (old @moves).is_empty())
+  claim if command is :undo and not undoes(old self, command) {
+    self == App { ..old self, had_nothing_to_undo: @had_nothing_to_undo }
+  }
+
   // Filing an acceptable report gets a verdict, and nothing else does.
   claim if old @page is not some(:verdict) { (@page is some(:verdict)) == files(old self, command) }
 
@@ -483,6 +494,7 @@ pub fn App.obey(edit self, command: Command) {
         }
   }
 
+  @had_nothing_to_undo = false
   match (command, @page) {
     (:quit, some(:verdict)) if @is_saved => @has_quit = true
     (:yes, some(:resignation)) => @has_quit = true
@@ -657,7 +669,11 @@ fn App.make(edit self, move: Move, take changed: Timeline) {
 }
 
 fn App.undo(edit self) {
-  move = @moves.last() else return
+  move = @moves.last() else {
+    @had_nothing_to_undo = true
+    return
+  }
+
   changed = move.undone(@timeline)
   things = changed.differences(@timeline)
 

@@ -130,6 +130,7 @@ test "a page is closed by the key that opened it, or by Esc, and leaves all as i
   var app = player.after(deeds)
   if app.page is some(:starting_over(_)) { app.obey(:back) }
   if app.page is not none { app.obey(:back) }
+  app.obey(:yes)  // This only clears "Nothing to undo", as any command would.
   for opening in [Command.satchel, :notebook, :report, :orders, :petitions] {
     for closing in [opening, :back] {
       var browsing = copy app
@@ -270,6 +271,6 @@ test "starting a petition over forgets the moves just if it's in hand" {
   player.choose_petition(edit app, petition)
   for command in [Command.start_over, :yes] { app.obey(command) }
   player.undo(edit app)
-  expect (app.page is some(:ripple(_))) == (petition is :town)
+  expect app.had_nothing_to_undo == (petition is :ringers)
   expect app.timeline.displaced() == if petition is :town { [Object.bees] } else { [] }
 }

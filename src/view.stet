@@ -69,6 +69,10 @@ fn page(app: App, beat: Int) -> Frame {
     outdoors.draw(edit frame, app, beat)
   }
 
+  if app.had_nothing_to_undo {
+    frame.put(0, paint.rows - 1, " Nothing to undo".pad_end(paint.columns), paint.notice)
+  }
+
   if not app.is_saved {
     frame.put(paint.columns - 1 - not_saved.size, paint.rows - 1, not_saved, paint.notice)
   }

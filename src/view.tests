@@ -294,6 +294,14 @@ test "an object left too late does nothing, and one can't be left in the street"
   expect screen_after(fetch_the_sketchbook + "\x1bs\r").contains("Step into a workshop")
 }
 
+test "with no move left, u says so on the bottom row, and the next key works as usual" {
+  typed = each("", "\r", "1LKH\rj\ru")  // the street, a workshop and the page of changes
+  (before, screen) = (screen_after(typed), screen_after(typed + "u"))
+  expect screen.lines()[..23] == before.lines()[..23] and screen.lines()[23] == " Nothing to undo"
+  next = each("l", "\r", "\x7f", "n")
+  expect screen_after(typed + "u" + next) == screen_after(typed + next)
+}
+
 test "the notebook follows a cause, says who to ask, and retraces its steps" {
   expect screen_after("\r\rn").contains("a ✓ ball-race wheels")
   expect screen_after("\r\rna").contains("Ask Humility Spoke, at the Wheelyard in")
@@ -343,8 +351,9 @@ test "every screen says when the game isn't saved, and that hides nothing" {
   player.finish_with(edit app, player.best_loans(app.petition))
   var session = ui.Session.new((80, 24))
 
-  // The verdict, the other pages, a workshop, its changes, a report that can't be filed, the street
-  for typed in ["", "?", "n", "s", "r", "p", "x", "pp", "k\r", "r", "r\x7f"] {
+  // The verdict, the other pages, a workshop, its changes, a report that can't be filed, the
+  // street, an undo, and nothing to undo
+  for typed in ["", "?", "n", "s", "r", "p", "x", "pp", "k\r", "r", "r\x7f", "u", "pxypu"] {
     app.note_save(true)
     saved = type_into(edit session, edit app, typed)
     app.note_save(false)
