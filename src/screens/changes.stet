@@ -29,8 +29,9 @@ pub fn draw_ripple(edit frame: Frame, app: App, ripple: Ripple) {
 
   paint.key_help(edit frame, [
     ("Enter", "go on"),
-    ("✓", "now happens"),
-    ("✗", "now doesn't"),
+    ("u", "undo"),
+    ("✓", "happens"),
+    ("✗", "doesn't"),
     ("♥", "{petitioners.whose(app.petition)} wish"),
   ])
 }

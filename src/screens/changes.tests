@@ -74,10 +74,10 @@ test "the page would fit if everything after 1420 changed at once" {
   expect_by_era(frame.text().lines()[4..23], things, App.new())
 }
 
-test "the key to the marks says whose wish a heart is" {
+test "the key help mentions u, and says whose wish a heart is" {
   var app = player.starting(each(Petition.town, Petition.innkeepers))
   player.pick_up(edit app, :grease)
   whose = if app.petition is :town { "the town's" } else { "the Innkeepers'" }
-  expect screen_of(app).lines()[23].ends_with("♥ {whose} wish")
+  expect screen_of(app).lines()[23] == " Enter go on  u undo  ✓ happens  ✗ doesn't  ♥ {whose} wish"
   expect screen_of(app).contains("✗♥ the Goose Fair") == (app.petition is :innkeepers)
 }

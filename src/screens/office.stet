@@ -48,7 +48,7 @@ pub fn draw_orders(edit frame: Frame, petition: Petition) {
     [run("♥ ", paint.bad), run(request(petition))],
     [],
     keys("arrows", "or hjkl walk, Shift strides", "1-4", "change era"),
-    keys("Enter", "inspect, ask, take or leave", "Esc", "go back"),
+    keys("Enter", "inspect, ask, take or leave", "Esc u", "go back, undo"),
     keys("n s r p", "notebook, satchel, report, petitions", "? q", "these orders, quit"),
   ])
   paint.key_help(edit frame, [("Enter", "patrol")])
@@ -67,7 +67,7 @@ fn keys(first: Str, first_use: Str, second: Str, second_use: Str) -> Paragraph {
   [
     run(first.pad_end(8), paint.key),
     run(first_use.pad_end(39)),
-    run(second.pad_end(5), paint.key),
+    run(second.pad_end(6), paint.key),
     run(second_use),
   ]
 }

@@ -160,6 +160,7 @@ test "the orders give the petition's wishes, and fit" {
     else => "{petition.title} ask to keep {in_words(model.wishes(petition))}."
   })
 
+  expect lines[..23].any(line => line.ends_with(" Esc u go back, undo"))
   expect lines[..23].any(line => line.contains("n s r p notebook, satchel, report, petitions"))
   expect lines[..23].any(line => line.ends_with("these orders, quit"))
   expect lines[23] == " Enter patrol"
