@@ -78,6 +78,24 @@ test "the next sitting carries on, however the last one ended" with scenarios {
   })
 }
 
+test "the town after an undo is saved, and the moves aren't" with scenarios {
+  on_machine(() => {
+    first = start_game()
+    take_the_sketchbook(first)
+    press(first, "\rk\r", "You take a bronze handbell")
+    first.type_text("u")
+    stop(first)
+
+    second = start_game()
+    press(second, "\ru", "Nothing to undo")
+    expect screen(second).contains("Kept 4/5  Disruption 3")
+    expect screen(second).contains("◆  a bronze handbell")
+      and not screen(second).contains("sketchbook")
+    press(second, "s", "◆  a mason's sketchbook")
+    expect not screen(second).contains("handbell")
+  })
+}
+
 test "the save is under XDG_STATE_HOME, or else under HOME" with scenarios {
   state = each("XDG_STATE_HOME=/state", "XDG_STATE_HOME=", "OTHER=")
   on_machine(settings: ["HOME=/home/pat", state], scene: () => {

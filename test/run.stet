@@ -53,6 +53,13 @@ fn main() {
     quit(edit game, "qy")
   })
 
+  // Each of the patrol's 16 moves can be undone, and then no more.
+  var regretful = finished_patrol(none)
+  regretful.press("\x7f" + "u".repeat(16), "You undo confiscating a fidget spinner")
+  regretful.press("u", "Nothing to undo")
+  regretful.press("", "Seized 0/4  Kept 5/5  Disruption 0")
+  quit(edit regretful, "qy")
+
   var unsaved = finished_patrol(none)
   unsaved.press("", "Not saved")
   unsaved.press("q", "It isn't saved.")
