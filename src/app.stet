@@ -1,6 +1,7 @@
 // The state of a game, and what each of the player's commands does to it.
 import ./flaw { Flaw }
-import ./move { Move }
+import ./history { Whereabouts }
+import ./move { Move, before_it, could_be_latest, lead_to, past }
 import ./notebook { Notebook, forgets_nothing, is_in_sight }
 import ./patrol { Patrol }
 import ./report
@@ -92,6 +93,8 @@ pub type App {
       is_in_sight(object, @notebook)
     }
   }
+  claim lead_to(@moves, @timeline.whereabouts)
+  claim every move in @moves { is_in_sight(move.object, @notebook) }
   claim @waiting[Int(@petition)] is none
   claim every wish in @petition.wishes() { @notebook.knows(wish) }
   claim every petition: Petition {
@@ -136,6 +139,7 @@ spec fn can_be_open(
 pub fn App.new() -> App {
   claim every object: Object { result.timeline.site_of(object) == object.home() }
   claim every thing: Thing { not result.notebook.has_asked(thing) }
+  claim result.moves.is_empty()
   claim every object: Object, site: Site {
     result.notebook.can_name(object, site) == (site == object.home())
   }
@@ -160,6 +164,7 @@ pub fn App.restore(
       and result.notebook == notebook
       and result.page is some(:orders)
       and result.visit is none
+      and result.moves.is_empty()
   }
 
   // A campaign that has been played is never refused.
@@ -312,6 +317,9 @@ spec fn undoes(app: App, command: Command) -> Bool {
   asks_to_undo(app, command) and not app.moves.is_empty()
 }
 
+// Where each press of u would put the objects, with the first press last.
+spec fn way_back(app: App) -> [Whereabouts] { past(app.moves, app.timeline.whereabouts) }
+
 // Enter, on the row of a petition that's open and isn't in hand.
 spec fn takes_up(app: App, command: Command, petition: Petition) -> Bool {
   command is :act
@@ -391,6 +399,18 @@ pub fn App.obey(edit self, command: Command) {
         or not carries_on(old self, command)
         or undoes(old self, command) and (old @moves).last()?.object == object
     }
+  }
+
+  // Each move is remembered until it's undone or the patrol changes, and an undo puts every object
+  // where it was before the latest.
+  claim if not carries_on(old self, command) {
+    @moves.is_empty()
+  } else if undoes(old self, command) {
+    way_back(old self) == way_back(self) + [@timeline.whereabouts]
+  } else if @timeline.whereabouts == old @timeline.whereabouts {
+    @moves == old @moves
+  } else {
+    way_back(self) == way_back(old self) + [old @timeline.whereabouts]
   }
 
   claim if @timeline.whereabouts == old @timeline.whereabouts { @timeline == old @timeline }
@@ -652,7 +672,8 @@ fn App.leave(edit self, object: Object, site: Site) {
   var changed = copy @timeline
   changed.leave(object, site) catch _ { return }  // The satchel's page already shows the reason.
   @notebook.note_left(object, site)
-  @make(Move { object, site, is_take: false }, changed)
+  move = Move { object, site, is_take: false }
+  @change_history(Ripple { move, things: changed.differences(@timeline) }, changed)
 }
 
 fn App.pick_up(edit self, object: Object, site: Site) {
@@ -660,11 +681,7 @@ fn App.pick_up(edit self, object: Object, site: Site) {
 
   var changed = copy @timeline
   changed.pick_up(object, site) catch _ { panic("only objects that are here are listed") }
-  @make(Move { object, site, is_take: true }, changed)
-}
-
-fn App.make(edit self, move: Move, take changed: Timeline) {
-  @moves.push(move)
+  move = Move { object, site, is_take: true }
   @change_history(Ripple { move, things: changed.differences(@timeline) }, changed)
 }
 
@@ -680,16 +697,21 @@ fn App.undo(edit self) {
   // Nothing may change in the year that the officer is standing in, or before it.
   has_traveled = things.any(thing => thing.year <= @era.year)
   if has_traveled { @travel(move.site.era) }
-  _ = @moves.pop()
   @change_history(Ripple { move, things, is_undo: true, has_traveled }, changed)
 }
 
 // Takes up the timeline in which an object has been moved, and shows what that changed.
 fn App.change_history(edit self, take ripple: Ripple, take changed: Timeline) {
-  proved require every other: Object {
-    if changed.is_carried(other) { is_in_sight(other, @notebook) }
+  proved require if ripple.is_undo {
+    @moves.last() == ripple.move
+      and changed.whereabouts == before_it(ripple.move, @timeline.whereabouts)
+  } else {
+    could_be_latest(ripple.move, changed.whereabouts)
+      and before_it(ripple.move, changed.whereabouts) == @timeline.whereabouts
+      and is_in_sight(ripple.move.object, @notebook)
   }
 
+  if ripple.is_undo { _ = @moves.pop() } else { @moves.push(ripple.move) }
   @timeline = changed
   @notebook.note(ripple.things)
   @page = :ripple(ripple)
