@@ -31,7 +31,7 @@ Rules 1 to 8 hold within each petition's patrol. Starting a petition over begins
 - In a workshop, the marker goes to the top of the list after the officer takes an object or goes to another era. The key for the present era does nothing.
 - The officer can ask about anything in the notebook, even if it no longer stands or never did. The notebook forgets nothing, and always shows the present state of history.
 - Honest goods can be left in any workshop of their own era or a later one, and the satchel has no limit. One that's left in the wrong place, or kept, supports nothing.
-- `u` undoes the latest take or leave that hasn't been undone, with no limit and no redo. It works in the street, in a workshop and on the page of changes. The notebook and the best reports stay as they are.
+- `u` undoes the latest take or leave that hasn't been undone, with no limit and no redo. It works in the street, in a workshop and on the page of changes. The notebook forgets nothing, and best reports stay.
 - An undo leaves the officer in the same place, and in the same era unless it would change what stands by then. In that case it first does what the key for the move's era does, and the page of changes says so.
 - In a workshop, what's chosen stays chosen through an undo, unless the era changes or it's the object that returns to the satchel. Then the marker goes to the top.
 - The moves are forgotten at the end of a sitting, on taking up another petition and on starting over the one in hand. Starting another over keeps them, and so does filing.

@@ -17,6 +17,7 @@ It needs a UTF-8 terminal of at least 80x24.
 | Arrows or `h` `j` `k` `l` | Walk, or choose from a list. With Shift, stride to the next door or corner |
 | `1` `2` `3` `4` | Go to 1420, 1530, 1640 or 1750, in the street or in a workshop |
 | Enter or Space | Go in, ask, take, leave or file |
+| `u` | Undo your last take or leave, and then the one before. If that would change the year you're in, it takes you back to the move's year first |
 | Esc or Backspace | Go back |
 | `n` | The notebook. `a` to `f` follow a cause, and Left retraces |
 | `s` | The satchel. Open it in a workshop to leave something there |
@@ -27,7 +28,7 @@ It needs a UTF-8 terminal of at least 80x24.
 `!` is out of place, `✓` stands, `✗` doesn't, `♥` is one of the petition's wishes, `◆` is an object and `?` is something to ask about. To begin, press Enter three times, and Nan Spoke will tell you about her bicycles.
 
 ## Saving
-The game saves as you play, in `$XDG_STATE_HOME/nothing-to-declare/campaign.save`, or else in `~/.local/state/nothing-to-declare/`. If it can't, you can play on, and it says "Not saved" until it can. It won't start if the save is unreadable, damaged or against the rules, or if another copy is using it.
+The game saves as you play, in `$XDG_STATE_HOME/nothing-to-declare/campaign.save`, or else in `~/.local/state/nothing-to-declare/`. If it can't, you can play on, and it says "Not saved" until it can. It won't start if the save is unreadable, damaged or against the rules, or if another copy is using it. The town is saved, but not your moves, so there's nothing to undo at the start of a sitting, or after you take up another petition or start over the one in hand.
 
 **To begin afresh,** quit the game and remove that folder, or move it away to keep it:
 
@@ -38,16 +39,22 @@ These hold for every command in every state of the game. The proofs stop at that
 
 **History**
 - A thing stands if one complete set of its causes remains, and not otherwise.
-- Nothing that you do changes what stands in the year that you're in, or before it.
+- Nothing that you do changes what stands in the year that you're in, or before it. Just when an undo would, it first takes you back to the year of the move, at the same place.
 - History depends only on where the objects are, so putting one back restores exactly what it supported.
 
 **Objects**
-- Only Enter or Space moves an object, and just the chosen one. It goes from the workshop that you're in to the satchel, or from the satchel to that workshop. The changes that are then listed are all that came or went, and no others.
+- Apart from an undo, only Enter or Space moves an object, and just the chosen one. It goes from the workshop that you're in to the satchel, or from the satchel to that workshop. The changes that are then listed are all that came or went, and no others.
 - An object in the satchel can always be put back where it was first found. Honest goods can be left in any workshop of their own era or a later one, and nowhere else.
 - No object is ever in a time before the one where it was found, and contraband is only ever in its hiding place or the satchel.
 
+**Undoing**
+- Only `u` undoes, in the street, in a workshop or on the page of changes. It puts every object where it was before your latest move that hasn't been undone, whatever you did in between, and so restores all of history.
+- The page of changes then has that move, and all that came or went.
+- A move can be undone until you take up another petition or start over the one in hand, and a sitting begins with none. With no move left, or on another page, `u` changes nothing.
+- An undo never touches another petition's patrol or a best report.
+
 **Asking**
-- Asking about a thing counts for that thing alone, and moves no object. It stays chosen until you step through the list, or leave the workshop, its era or the patrol.
+- Asking about a thing counts for that thing alone, and moves no object. It stays chosen until you step through the list, or leave the workshop, its era or the patrol. An undo that takes you to another year leaves its era.
 - The notebook forgets nothing, and each thing in it is listed at its workshop. Once you've asked about them all, you've traced all the contraband.
 - Contraband isn't listed in its workshop, and can't be seized, until an answer has named it. A substitute counts as found just when you've left it at that very site.
 
@@ -74,7 +81,7 @@ Most of these tests play drawn patrols, and compare them with a slow model of th
 - The story's words name nothing that may be missing, except in a hint. A hint that could be about several causes names them all. What the sentences mean isn't checked.
 - The screens fit in 80x24, and in a smaller window no key plays the game. The report and the verdict, with its rank, are read for every way to finish each petition with the goods where they matter or in the satchel. No verdict names something that's missing, except as lost.
 - The marker and the answer on the screen are those of the chosen thing, and the arrows and the notebook carry on from it.
-- What the other keys do, and that keys reach the game from a terminal. test/run.stet plays a whole patrol in the built program.
+- What the other keys do, and that keys reach the game from a terminal. test/run.stet plays a whole patrol in the built program, and undoes it.
 - A save reads back as it was written, and is refused if it's cut short or has any one bit changed. A power cut during a save leaves the old one or the new.
 - Quitting, Ctrl-C, a closed terminal and a kill after a second lose nothing, a second copy is refused, and "Not saved" comes and goes with a failing disk. src/sitting.tests tries these on a simulated machine, and test/sittings.stet tries the endings and refusals in the built program.
 
@@ -82,4 +89,4 @@ Most of these tests play drawn patrols, and compare them with a slow model of th
 Drawing isn't proved free of panics. Its arithmetic and indexes are checked as it runs. That each cause is earlier than its effect is checked when the program is built.
 
 ## The code
-src/town.stet names everything, and src/story/ has the causes and the words, which spoil the puzzle. src/history.stet, src/timeline.stet and src/report.stet are the rules. src/app.stet obeys the player, and src/screens/ draws. src/save.stet is the save's format, src/save_file.stet keeps it on the disk, and src/sitting.stet decides when. For tests, src/model.tests has the model, src/player.tests plays by the game's commands and src/reader.tests reads the screen.
+src/town.stet names everything, and src/story/ has the causes and the words, which spoil the puzzle. src/history.stet, src/timeline.stet, src/move.stet and src/report.stet are the rules. src/app.stet obeys the player, and src/screens/ draws. src/save.stet is the save's format, src/save_file.stet keeps it on the disk, and src/sitting.stet decides when. For tests, src/model.tests has the model, src/player.tests plays by the game's commands and src/reader.tests reads the screen.
