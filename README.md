@@ -35,11 +35,11 @@ The game saves as you play, in `$XDG_STATE_HOME/nothing-to-declare/campaign.save
     rm -r "${XDG_STATE_HOME:-$HOME/.local/state}/nothing-to-declare"
 
 ## What's proved
-These hold for every command in every state of the game. The proofs stop at that state, so that it's drawn truly is only tested. They take the story's causes and the town's tables as written. Those on history, objects and the report hold within each patrol. Taking up a petition or starting one over changes the patrol, as is said under Petitions.
+These hold whatever you press, at any point in the game. The proofs cover the game's own record of the town, and take the story's causes and the town's tables as written. Drawing that record on the screen and keeping it on the disk are only tested. The rules on history, objects and the report hold within one patrol, and those under Petitions say what happens when you change patrols.
 
 **History**
 - A thing stands if one complete set of its causes remains, and not otherwise.
-- Nothing that you do changes what stands in the year that you're in, or before it. Just when an undo would, it first takes you back to the year of the move, at the same place.
+- Nothing that you do changes what stands in the year that you're in, or before it. If an undo would, it first takes you back to the year of the move, at the same place. Otherwise it leaves you in your year, even if the object that it moves is in an earlier one.
 - History depends only on where the objects are, so putting one back restores exactly what it supported.
 
 **Objects**
@@ -49,14 +49,14 @@ These hold for every command in every state of the game. The proofs stop at that
 
 **Undoing**
 - Only `u` undoes, in the street, in a workshop or on the page of changes. It puts every object where it was before your latest move that hasn't been undone, whatever you did in between, and so restores all of history.
-- The page of changes then has that move, and all that came or went.
-- A move can be undone until you take up another petition or start over the one in hand, and a sitting begins with none. With no move left, or on another page, `u` changes nothing.
+- The page of changes then names that move, and lists all that came or went.
+- A move can be undone until you take up another petition or start over the one in hand, and a sitting begins with nothing to undo. With no move left, or on another page, `u` changes nothing.
 - An undo never touches another petition's patrol or a best report.
 
 **Asking**
-- Asking about a thing counts for that thing alone, and moves no object. It stays chosen until you step through the list, or leave the workshop, its era or the patrol. An undo that takes you to another year leaves its era.
+- Asking about a thing counts for that thing alone, and moves no object. It stays chosen until you step through the list, leave the workshop, change patrols or go to another year, even by an undo.
 - The notebook forgets nothing, and each thing in it is listed at its workshop. Once you've asked about them all, you've traced all the contraband.
-- Contraband isn't listed in its workshop, and can't be seized, until an answer has named it. A substitute counts as found just when you've left it at that very site.
+- Contraband isn't listed in its workshop, and can't be seized, until an answer has named it. A substitute counts as found once you've left it at the right place in the right year, and not before.
 
 **The report**
 - A report is acceptable just when all the contraband is seized and every wish of the petition in hand stands, and then nothing out of place is left. Filing one that's acceptable gets a verdict, and nothing else does.
@@ -67,12 +67,14 @@ These hold for every command in every state of the game. The proofs stop at that
 - Only `x` on the list and then `y` starts a patrol over, and just the chosen one. It's then at the Wheelyard in 1750, in the town as found.
 - Only The Town can be played until its report is filed, and the others then stay open.
 - Only filing changes a best report, and it keeps the lesser disruption.
-- What's picked out to be saved from any game passes the save's rules, and gives back the same petition in hand, five patrols, best reports and notebook. Writing that as text, and to the disk, is only tested.
+
+**Saves**
+- What the game saves is enough to give back the same petition in hand, five patrols, best reports and notebook, and never breaks the rules for a save. Turning it into text and back is only tested.
 - A save that's accepted meets the rules above on where objects can be, on tracing contraband and on locked petitions.
 
 **Commands**
-- No command panics or hangs. The chosen item is always in its list, and the notebook is always open at something that it knows.
-- The game only quits at `q` on the verdict while no save has failed since the last good one, or at `y` when it asks. Ctrl-C and signals are handled outside the game.
+- Carrying out a command never panics or hangs. The chosen item is always in its list, and the notebook is always open at something that it knows.
+- Apart from Ctrl-C, a signal or a closed terminal, the game only quits at `y` when it asks, or at `q` on the verdict while it isn't showing "Not saved". It isn't proved that the disk has your patrol then, or when the game says that it's saved.
 
 ## What's only tested
 Most of these tests play drawn patrols, and compare them with a slow model of the rules.
@@ -81,12 +83,12 @@ Most of these tests play drawn patrols, and compare them with a slow model of th
 - The story's words name nothing that may be missing, except in a hint. A hint that could be about several causes names them all. What the sentences mean isn't checked.
 - The screens fit in 80x24, and in a smaller window no key plays the game. The report and the verdict, with its rank, are read for every way to finish each petition with the goods where they matter or in the satchel. No verdict names something that's missing, except as lost.
 - The marker and the answer on the screen are those of the chosen thing, and the arrows and the notebook carry on from it.
-- What the other keys do, and that keys reach the game from a terminal. test/run.stet plays a whole patrol in the built program, and undoes it.
+- Keys reach the game from a terminal, and `x`, the arrows and the rest mean what the table says. What Enter, Space, `u`, `q` and `y` mean is proved. test/run.stet plays a whole patrol in the built program, and undoes it.
 - A save reads back as it was written, and is refused if it's cut short or has any one bit changed. A power cut during a save leaves the old one or the new.
 - Quitting, Ctrl-C, a closed terminal and a kill after a second lose nothing, a second copy is refused, and "Not saved" comes and goes with a failing disk. src/sitting.tests tries these on a simulated machine, and test/sittings.stet tries the endings and refusals in the built program.
 
 ## What's checked as it runs
-Drawing isn't proved free of panics. Its arithmetic and indexes are checked as it runs. That each cause is earlier than its effect is checked when the program is built.
+Drawing and saving aren't proved free of panics. Their arithmetic and indexes are checked as the game runs. That each cause is earlier than its effect is checked when the program is built.
 
 ## The code
 src/town.stet names everything, and src/story/ has the causes and the words, which spoil the puzzle. src/history.stet, src/timeline.stet, src/move.stet and src/report.stet are the rules. src/app.stet obeys the player, and src/screens/ draws. src/save.stet is the save's format, src/save_file.stet keeps it on the disk, and src/sitting.stet decides when. For tests, src/model.tests has the model, src/player.tests plays by the game's commands and src/reader.tests reads the screen.
