@@ -1,9 +1,12 @@
 // These tests run copies of the real main on a simulated machine, each with its own terminal.
+import io
 import extra/tui
 import server/scenarios { HostProcess, becomes_true, main_host, read_file_bytes, start_command }
 import ./main
 import ./player
+import ./town { Petition }
 
+const folder = "/state/nothing-to-declare"
 const path = "/state/nothing-to-declare/campaign.save"
 
 fn on_machine(scene: fn(), settings: [Str] = ["XDG_STATE_HOME=/state"]) {
@@ -180,13 +183,18 @@ test "while saving fails, play goes on and the last good save remains" with scen
   })
 }
 
-test "q straight after filing knows whether the report was saved" with scenarios {
-  is_full = each(true, false)
+// The Town's best report is 9, and the patrol in hand would file 7.
+fn ready_to_file() -> App {
   var app = App.new()
   player.finish_with(edit app, player.best_loans(:innkeepers))
   player.lend(edit app, [(:handbell, :chapel, :medieval), (:grease, :mill, :medieval)])
+  app
+}
+
+test "q straight after filing knows whether the report was saved" with scenarios {
+  is_full = each(true, false)
   on_machine(() => {
-    scenarios.write_file(path, save.encode(app))
+    scenarios.write_file(path, save.encode(ready_to_file()))
     game = start_game()
     if is_full { main_host().edit_disk(disk => disk.free_bytes = 0) }
     game.type_text("r\rq")
@@ -222,5 +230,101 @@ test "a save that turns up after the start isn't saved over" with scenarios {
     stop(game)
     expect read_file_bytes(path) == other
     expect game.terminal_output().contains("something else has changed it")
+  })
+}
+
+fn remove_the_folder() { main_host().run_function(() => io.remove_tree(folder)) }
+
+fn saved_bytes() -> List<u8> { read_file_bytes(path) else panic("there's no save") }
+
+// Returns the lines that a game left on the terminal when it ended.
+fn last_words(game: HostProcess) -> List<Text> {
+  var pane = tui.Pane.new(500, 24, 0)
+  _ = pane.push(game.terminal_output().bytes)
+  pane.frame(0).text().lines().filter(line => not line.is_blank()).map(line => "{line}")
+}
+
+// Expects the game to end with one line, which says that the patrol isn't saved for this reason.
+fn expect_unsaved_end(game: HostProcess, code: Int, reason: Str) {
+  expect game.wait_for_exit(1s) == code
+  expect last_words(game) is [line] and line.contains("isn't saved") and line.contains(reason)
+}
+
+test "a save or a folder that's removed is written again, with no more play" with scenarios {
+  (exit, is_whole_folder) = (each(Exit.quit, :ctrl_c, :hangup), each(false, true))
+  on_machine(() => {
+    game = start_game()
+    take_the_sketchbook(game)
+    scenarios.wait(1s)
+    if is_whole_folder { remove_the_folder() } else { scenarios.remove_file(path) }
+    scenarios.wait(2s)
+    if exit is :quit {
+      press(game, "q", "The patrol is saved.")
+      game.type_text("y")
+      expect game.wait_for_exit(1s) == 0
+    } else if exit is :ctrl_c {
+      stop(game)
+    } else {
+      game.signal(:hup)
+    }
+
+    expect game.wait_for_exit(1s) is not none and last_words(game).is_empty()
+    expect_the_sketchbook_taken()
+  })
+}
+
+test "q says that a save that's been cut or replaced isn't the patrol's" with scenarios {
+  is_cut = each(true, false)
+  on_machine(() => {
+    game = start_game()
+    older = saved_bytes()
+    take_the_sketchbook(game)
+    scenarios.wait(1s)
+    other = if is_cut { copy saved_bytes()[..200] } else { older }
+    scenarios.write_file(path, other)
+    scenarios.wait(2s)
+    press(game, "q", "It isn't saved.")
+    game.type_text("y")
+    expect_unsaved_end(game, 0, "something else has changed it")
+    expect saved_bytes() == other
+  })
+}
+
+test "y notices a save that was removed or cut while the question was showing" with scenarios {
+  is_cut = each(true, false)
+  on_machine(() => {
+    game = start_game()
+    take_the_sketchbook(game)
+    press(game, "q", "The patrol is saved.")
+    cut = copy saved_bytes()[..200]
+    if is_cut { scenarios.write_file(path, cut) } else { scenarios.remove_file(path) }
+    game.type_text("y")
+    if is_cut {
+      expect_unsaved_end(game, 0, "something else has changed it")
+      expect saved_bytes() == cut
+    } else {
+      expect game.wait_for_exit(1s) == 0 and last_words(game).is_empty()
+      expect_the_sketchbook_taken()
+    }
+  })
+}
+
+test "q on the verdict saves again if the folder is gone, and asks if the save is cut"
+    with scenarios {
+  (is_cut, pause) = (each(true, false), each(0s, 2s))
+  on_machine(() => {
+    scenarios.write_file(path, save.encode(ready_to_file()))
+    game = start_game()
+    press(game, "r\r", "NOTHING TO DECLARE")
+    scenarios.wait(1s)
+    if is_cut { scenarios.write_file(path, saved_bytes()[..200]) } else { remove_the_folder() }
+    scenarios.wait(pause)
+    if is_cut { return press(game, "q", "It isn't saved.") }
+
+    game.type_text("q")
+    expect game.wait_for_exit(1s) == 0 and last_words(game).is_empty()
+    press(start_game(), "p", "Best 7")
+    saved = save.decode(saved_bytes())
+    expect Petition.all.all(petition => saved.is_open(petition))
   })
 }
