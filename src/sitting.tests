@@ -4,7 +4,7 @@ import extra/tui
 import server/scenarios { HostProcess, becomes_true, main_host, read_file_bytes, start_command }
 import ./main
 import ./player
-import ./town { Petition }
+import ./town { Era, Petition }
 
 const folder = "/state/nothing-to-declare"
 const path = "/state/nothing-to-declare/campaign.save"
@@ -60,23 +60,27 @@ fn expect_refusal(reason: Str) {
 
 type Exit = quit | ctrl_c | hangup | term | kill
 
+fn end(game: HostProcess, exit: Exit) {
+  match exit {
+    :quit => game.type_text("qy")
+    :ctrl_c => game.type_text("\x03")
+    :hangup => game.signal(:hup)
+    :term => game.signal(:term)
+    :kill => {
+      scenarios.wait(1s)
+      game.signal(:kill)
+    }
+  }
+
+  expect game.wait_for_exit(1s) is not none
+}
+
 test "the next sitting carries on, however the last one ended" with scenarios {
   exit = each(Exit.all)
   on_machine(() => {
     game = start_game()
     take_the_sketchbook(game)
-    match exit {
-      :quit => game.type_text("qy")
-      :ctrl_c => game.type_text("\x03")
-      :hangup => game.signal(:hup)
-      :term => game.signal(:term)
-      :kill => {
-        scenarios.wait(1s)
-        game.signal(:kill)
-      }
-    }
-
-    expect game.wait_for_exit(1s) is not none
+    end(game, exit)
     expect_the_sketchbook_taken()
   })
 }
@@ -258,17 +262,9 @@ test "a save or a folder that's removed is written again, with no more play" wit
     scenarios.wait(1s)
     if is_whole_folder { remove_the_folder() } else { scenarios.remove_file(path) }
     scenarios.wait(2s)
-    if exit is :quit {
-      press(game, "q", "The patrol is saved.")
-      game.type_text("y")
-      expect game.wait_for_exit(1s) == 0
-    } else if exit is :ctrl_c {
-      stop(game)
-    } else {
-      game.signal(:hup)
-    }
-
-    expect game.wait_for_exit(1s) is not none and last_words(game).is_empty()
+    if exit is :quit { press(game, "q", "The patrol is saved.") }
+    end(game, exit)
+    expect last_words(game).is_empty() and (exit is not :quit or game.exit_code() == 0)
     expect_the_sketchbook_taken()
   })
 }
@@ -326,5 +322,60 @@ test "q on the verdict saves again if the folder is gone, and asks if the save i
     press(start_game(), "p", "Best 7")
     saved = save.decode(saved_bytes())
     expect Petition.all.all(petition => saved.is_open(petition))
+  })
+}
+
+// What may happen during a sitting. The last four are done by something other than the game.
+type Happening = travel(Era) | pause(ms: u8) | remove_save | remove_folder | spoil | replace
+type Happenings = List<Happening> where it.size <= 8
+
+test "a sitting ends with the patrol saved, unless something else's file is there, and then says so" (
+  happenings: Happenings,
+  exit: Exit,
+) with scenarios {
+  on_machine(() => {
+    game = start_game()
+    take_the_sketchbook(game)
+    press(game, "\r\x7f", "arrows walk")
+
+    // `intruder` is what something else has left in the save's place.
+    var era = Era.medieval, intruder: List<u8>? = none
+    for happening in happenings {
+      match happening {
+        :travel(to) => {
+          press(game, "{Int(to) + 1}", "Chapel, {to.year}")
+          era = to
+        }
+        :pause(ms) => scenarios.wait(Duration.from_ms(ms) * 2)
+        :remove_save | :remove_folder => {
+          main_host().run_function(
+            () => io.remove_tree(if happening is :remove_save { path } else { folder })
+          )
+          intruder = none
+        }
+        :spoil | :replace => {
+          other = save.encode(player.starting(:ringers))
+          contents = if happening is :spoil { copy other[..200] } else { other }
+          scenarios.write_file(path, contents)
+          intruder = contents
+        }
+      }
+    }
+
+    if exit is :quit {
+      press(game, "q", if intruder is none { "The patrol is saved." } else { "It isn't saved." })
+    }
+
+    end(game, exit)
+    if intruder is some(contents) {
+      expect saved_bytes() == contents
+      expect exit is :kill
+        or last_words(game) is [line] and line.contains("something else has changed it")
+    } else {
+      expect exit is :kill or last_words(game).is_empty()
+      next = start_game()
+      press(next, "\r", "Chapel, {era.year}")
+      expect screen(next).contains("Kept 4/5  Disruption 3")
+    }
   })
 }
