@@ -77,14 +77,17 @@ fn read_if_there(path: Path) -> List<u8>? {
   io.read(path)
 }
 
-pub fn SaveFile.holds(self, contents: [u8]) -> Bool { @attempted is none and @found == contents }
-
-// Replaces the file whole, unless it has something that this game has neither read nor written.
+// Makes the file hold `contents`, unless it has something that this game has neither read nor
+// written.
 pub fn SaveFile.write(edit self, contents: [u8]) {
   claim before io.save(_, _, _) { lock_folder returned _ }
 
   folder = @folder else fail Problem { message: "neither XDG_STATE_HOME nor HOME is set" }
   path = file_in(folder)
+
+  // What was saved may have been removed or changed since, so it has to be read again.
+  if @attempted is none and @found == contents and read_if_there(path) == contents { return }
+
   lock_folder(folder)
   found = read_if_there(path)
   if found is not none and found != @found and found != @attempted {

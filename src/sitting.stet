@@ -1,7 +1,9 @@
 // A game and its save, which is kept up to date as it's played.
 import io
 import extra/term_ui as ui
+import extra/tui
 import ./app { App }
+import ./keys
 import ./save
 import ./save_file { Problem, SaveFile }
 import ./view
@@ -18,23 +20,24 @@ pub fn Sitting.open() -> Sitting {
 }
 
 pub fn Sitting.show(edit self) {
-  could_quit = @can_quit()
-  view.show(edit @app)
+  ui.intercept_keys(event => {
+    if needs_save_first(event) { @save() }
+    false
+  })
 
-  // Whether it's saved decides what q says and does, so that can't wait for the timer.
-  is_due = ui.every("save", save_interval)
-  if is_due or @can_quit() and not could_quit { @save() }
+  view.show(edit @app)
+  if ui.every("save", save_interval) { @save() }
 }
 
-// Whether the next key may end the game.
-fn Sitting.can_quit(self) -> Bool { @app.page is some(:verdict | :resignation) }
+// Whether it's saved decides what q says and does, so that can't wait for the timer.
+fn needs_save_first(event: tui.Event) -> Bool {
+  event is :key(key, mods) and keys.command(key, mods) is some(:quit)
+}
 
-// Saves the game if it has changed, or if the last try failed.
+// Saves the game unless the disk already has it, and notes whether the disk has it now.
 pub fn Sitting.save(edit self) {
-  contents = save.encode(@app)
-  if @app.is_saved and @file.holds(contents) { return }
   @problem = none
-  @file.write(contents) catch e {
+  @file.write(save.encode(@app)) catch e {
     @problem = match e {
       Problem(problem) => problem.message
       io.Error(error) => "{error}"
