@@ -1,4 +1,5 @@
 // These tests run copies of the real main on a simulated machine, each with its own terminal.
+import file_details
 import io
 import extra/tui
 import server/scenarios { HostProcess, becomes_true, main_host, read_file_bytes, start_command }
@@ -377,5 +378,51 @@ test "a sitting ends with the patrol saved, unless something else's file is ther
       press(next, "\r", "Chapel, {era.year}")
       expect screen(next).contains("Kept 4/5  Disruption 3")
     }
+  })
+}
+
+type Mode = Int where 0 <= it <= 0o777
+
+fn set_mode(of: Path, mode: Mode) { main_host().run_function(() => file_details.chmod(of, mode)) }
+
+test "a save behind a folder that can't be entered is refused, and carries on later"
+    with scenarios {
+  is_at_home = each(false, true)
+  above: Path = if is_at_home { "/home/pat/.local/state" } else { "/state" }
+  on_machine(
+    settings: [if is_at_home { "HOME=/home/pat" } else { "XDG_STATE_HOME=/state" }],
+    scene: () => {
+      first = start_game()
+      take_the_sketchbook(first)
+      end(first, :quit)
+
+      set_mode(above, if is_at_home { 0o600 } else { 0o000 })
+      second = start_command("", has_terminal: true)
+      expect second.wait_for_exit(1s) == 1
+        and last_words(second) is [line]
+        and line.contains("{above.display()}/nothing-to-declare/campaign.save")
+        and line.contains("access is denied")
+
+      set_mode(above, 0o755)
+      expect_the_sketchbook_taken()
+    },
+  )
+}
+
+test "with plainly no save and nowhere to put one, a new game plays and says so" with scenarios {
+  obstacle = each("a read-only folder", "a file", "a link to itself")
+  on_machine(() => {
+    main_host().run_function(() => {
+      io.make_folders("/state")
+      match obstacle {
+        "a read-only folder" => file_details.chmod("/state", 0o555)
+        "a file" => io.save(folder, "in the way")
+        else => file_details.make_symlink(folder, folder)
+      }
+    })
+
+    game = start_game()
+    take_the_sketchbook(game)
+    expect screen(game).contains("Not saved")
   })
 }
