@@ -1,3 +1,4 @@
+import file_details
 import system { FakeDisk, FakeEnv }
 import ./player
 
@@ -47,4 +48,26 @@ test "a save that fails at any step doesn't keep the next from succeeding" {
   }
 
   expect reopened() == second
+}
+
+// Saves a campaign, and gets in its way. A start then has to give that campaign, or refuse.
+fn expect_no_other_campaign(obstruct: fn()) {
+  saved = player.starting(:ringers)
+  io.make_folders("/state/nothing-to-declare")
+  io.save("/state/nothing-to-declare/campaign.save", save.encode(saved))
+  obstruct()
+  app = reopened() catch _ { return }
+  expect app.petition == saved.petition and app == saved
+}
+
+test "no permissions on the way to a save give a new campaign in its place" {
+  expect_no_other_campaign(() => {
+    file_details.chmod("/state/nothing-to-declare/campaign.save", each(0..8) << 6)
+    file_details.chmod("/state/nothing-to-declare", each(0..8) << 6)
+    file_details.chmod("/state", each(0..8) << 6)
+  })
+}
+
+test "nor does a disk that fails, from any call and for any number of them" {
+  expect_no_other_campaign(() => Fs.failing_calls = [each(0..30)] + List.filled(each(0..10), 0))
 }
