@@ -31,7 +31,8 @@ fn state_folder() -> Path? {
 
 fn file_in(folder: Path) -> Path { "{folder}/campaign.save" }
 
-// Returns the saved game, or a new one if there's no save. Fails if there's one that can't be used.
+// Returns the saved game, or a new one if there's no save. Fails if there's one that can't be used,
+// or if it can't tell whether there is one.
 pub fn open() -> (SaveFile, App) {
   claim io.save never called
 
@@ -44,14 +45,19 @@ pub fn open() -> (SaveFile, App) {
   }
 
   found = read_if_there(path) catch e {
-    is_in_reach = (io.stat(folder)?.kind == :folder) catch _ { false }
-    if is_in_reach { fail Problem { message: "can't read the save {e}" } }
+    if could_exist(folder) { fail Problem { message: "can't read the save {e}" } }
     none
   }
 
   contents = found else return (SaveFile { folder }, App.new())
   app = save.decode(contents) catch flaw { fail refusal(path, flaw.message) }
   (SaveFile { folder, found }, app)
+}
+
+// A path that's too long or a loop of links leads nowhere. Any other failure may hide a folder.
+fn could_exist(folder: Path) -> Bool {
+  _ = io.stat(folder) catch e { return e.reason is not :invalid }
+  true
 }
 
 fn refusal(path: Path, reason: LogLine) -> Problem {
