@@ -11,7 +11,17 @@ pub type Game { child: exec.Child, terminal: net.ConnId, screen: tui.Pane }
 // The game saves under `state`, and has nowhere to save if that's none. It never sees the real
 // home.
 pub fn Game.start(state: Path?) -> Game {
-  program = settings.program("PROGRAM") else panic("PROGRAM isn't set")
+  Game.run(settings.program("PROGRAM") else panic("PROGRAM isn't set"), state)
+}
+
+// Starts it as a job of a shell, which gets the terminal back at Ctrl-Z.
+pub fn Game.start_from_shell(state: Path) -> Game {
+  var shell = Game.run("sh -i", state)
+  shell.press("\"$PROGRAM\"\r", "Petition: The Town")
+  shell
+}
+
+fn Game.run(command: exec.Command, state: Path?) -> Game {
   options = exec.Start {
     input: :terminal,
     output: :terminal,
@@ -29,7 +39,7 @@ pub fn Game.start(state: Path?) -> Game {
     ],
   }
 
-  :started(child) = exec.start(program, options) else panic("it didn't start")
+  :started(child) = exec.start(command, options) else panic("it didn't start")
   terminal = Exec.stream(child, :input) else panic("it has no terminal")
   Game { child, terminal, screen: tui.Pane.new(80, 24, 0) }
 }
@@ -39,7 +49,9 @@ pub fn Game.text(self) -> Text { @screen.frame(0).text() }
 // Types the keys, and waits for the screen to show `expected`.
 pub fn Game.press(edit self, keys: Str, expected: Str = "") {
   @terminal.add(keys.bytes)
+  deadline = Clock.monotonic() + 30s  // The picture moves, so output alone is no sign of progress.
   while not @text().contains(expected) {
+    if Clock.monotonic() > deadline { panic("it didn't show {expected}, but {@text()}") }
     output = tasks.limit_waits(10s, () => @terminal.next()) catch _ { none }
     _ = @screen.push(output else panic("it didn't show {expected}, but {@text()}"))
   }

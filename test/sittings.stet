@@ -57,7 +57,39 @@ fn check_a_pipe_is_refused(state: Path) {
   if game.wait_for_end() is not :exited(1) { panic("a pipe wasn't refused") }
 }
 
+// Ctrl-Z comes straight after the move, or this long after it.
+fn check_a_kill_after_ctrl_z(state: Path, pause: Duration?) {
+  var shell = Game.start_from_shell(state)
+  shell.press("\r\r\r\x7f1LKH\rj", "Take it")
+  if pause is some(time) {
+    shell.press("\r")
+    _ = tasks.sleep(time)
+    shell.press("\x1a", "Stopped")
+  } else {
+    shell.press("\r\x1a", "Stopped")
+  }
+
+  shell.press("kill -9 %1; fg; exit\r")
+  _ = shell.wait_for_end()
+  check_the_sketchbook_is_taken(state)
+}
+
+fn check_fg_after_ctrl_z(state: Path) {
+  var shell = Game.start_from_shell(state)
+  take_the_sketchbook(edit shell)
+  shell.press("\x1a", "Stopped")
+  shell.press("fg; exit\r", "You take a mason's sketchbook")
+  shell.press("u", "Kept 5/5  Disruption 0")
+  end(edit shell, :ctrl_c)
+}
+
 fn main() {
+  for _ in 0..10 {
+    io.with_temp_folder(state => check_a_kill_after_ctrl_z(state, none))
+    io.with_temp_folder(state => check_a_kill_after_ctrl_z(state, 100ms))
+  }
+
+  io.with_temp_folder(state => check_fg_after_ctrl_z(state))
   io.with_temp_folder(state => check_a_pipe_is_refused(state))
   for exit in Exit.all {
     io.with_temp_folder(state => {
