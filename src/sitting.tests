@@ -426,3 +426,18 @@ test "with plainly no save and nowhere to put one, a new game plays and says so"
     expect screen(game).contains("Not saved")
   })
 }
+
+test "whatever key gives the terminal back, the move before it is saved by then" with scenarios {
+  key = each(0..128)
+  on_machine(() => {
+    game = start_game()
+    press(game, "\r\r\r\x7f1LKH\rj", "Take it")
+    game.type_bytes(concat(["\r", [u8(key)]]))
+    scenarios.wait(10ms)
+    if last_words(game).is_empty() {
+      if game.exit_code() is none { game.signal(:kill) }
+      expect game.wait_for_exit(1s) is not none
+      expect_the_sketchbook_taken()
+    }
+  })
+}
