@@ -16,7 +16,7 @@ Rules 1 to 8 hold within each petition's patrol. Starting a petition over begins
 8. Asking about one thing never counts as asking about another, and never moves an object.
 9. When I come back to a petition, from another one or another sitting, its town is exactly as I left it.
 10. A worse report never replaces a better, and a petition that has opened stays open.
-11. Quitting, Ctrl-C and closing the terminal lose nothing that can be saved. Being killed loses at most the last second, and never spoils the save. When the game says that the patrol is saved, or ends without a word, the next start carries on from there, unless it's killed or the save is changed afterwards.
+11. Quitting, Ctrl-C and closing the terminal lose nothing that can be saved, and after Ctrl-Z it's saved by the time that I have my shell back. Being killed loses at most the last second, and never spoils the save. When the game says that the patrol is saved, or ends without a word, the next start carries on from there, unless it's killed or the save is changed afterwards.
 12. A save that's unreadable, damaged, against the rules or in use by another copy is refused, and left untouched. The game never saves over a file that it hasn't read, and never shows a new campaign in place of one that it's denied.
 13. After an undo, every object and all of history are exactly as they were before that move.
 14. An undo never touches another petition's patrol.
@@ -45,6 +45,6 @@ Rules 1 to 8 hold within each petition's patrol. Starting a petition over begins
 - Quitting asks first, and says whether the patrol is saved. It doesn't ask at Ctrl-C, or on the verdict if the patrol is saved. Ctrl-H doesn't go back.
 - If denied access or a disk error keeps the game from telling whether there's a save, it's refused as an unreadable one is. Play goes on where there's plainly none and nowhere to put one, as when the folder's name is a file, a link to nothing or a loop of links.
 - A save that fails is tried again until one succeeds. If a file turns up in the save's place after the start, it says "Not saved".
-- The game looks at its save four times a second, at `q` and as it ends, even if nothing has been played. A save or a folder that's gone is written again. One that something else has changed is left untouched, and the patrol is "Not saved" until that file is removed or put back as it was.
+- The game looks at its save four times a second, at `q` and Ctrl-Z, and as it ends, even if nothing has been played. A save or a folder that's gone is written again. One that something else has changed is left untouched, and the patrol is "Not saved" until that file is removed or put back as it was.
 - While the window is smaller than 80x24, the patrol waits and the game's keys do nothing. Ctrl-C still quits.
 - A game that ends unsaved prints one line that says why, and exits as it otherwise would.

@@ -29,9 +29,11 @@ pub fn Sitting.show(edit self) {
   if ui.every("save", save_interval) { @save() }
 }
 
-// Whether it's saved decides what q says and does, so that can't wait for the timer.
+// These can't wait for the timer. Whether it's saved decides what q says and does, and Ctrl-Z stops
+// the timer with the rest of the game.
 fn needs_save_first(event: tui.Event) -> Bool {
-  event is :key(key, mods) and keys.command(key, mods) is some(:quit)
+  :key(key, mods) = event else return false
+  keys.command(key, mods) is some(:quit) or key is :char('z') and mods.has_ctrl
 }
 
 // Saves the game unless the disk already has it, and notes whether the disk has it now.
