@@ -441,3 +441,32 @@ test "whatever key gives the terminal back, the move before it is saved by then"
     }
   })
 }
+
+// Once the game has left the screen, a real terminal turns the key into a signal.
+fn press_ctrl_c(game: HostProcess) {
+  if game.exit_code() is not none { return }
+  if game.terminal_output().contains("\x1b[?1049l") {
+    game.signal(:int)
+  } else {
+    game.type_text("\x03")
+  }
+}
+
+// `phase` is where the move falls between two of the timer's saves.
+test "on a slow disk, a second Ctrl-C doesn't lose the last move" with scenarios {
+  phase = Duration.from_ms(each(0..5) * 50)
+  on_machine(() => {
+    game = start_game()
+    press(game, "\r\r\r\x7f1LKH\rj", "Take it")
+    scenarios.set_disk_fault(:slow(200ms))
+    scenarios.wait(phase)
+    game.type_text("\r")
+    for pause in [100ms, 150ms] {
+      scenarios.wait(pause)
+      press_ctrl_c(game)
+    }
+
+    expect game.wait_for_exit(2s) == 130
+    expect_the_sketchbook_taken()
+  })
+}

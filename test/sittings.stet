@@ -83,10 +83,25 @@ fn check_fg_after_ctrl_z(state: Path) {
   end(edit shell, :ctrl_c)
 }
 
+fn check_ctrl_c_repeated(state: Path) {
+  var game = Game.start(state)
+  game.press("", "Petition: The Town")
+  game.press("\r\r\r\x7f1LKH\rj", "Take it")
+  game.press("\r")
+  for _ in 0..5 {
+    game.press("\x03")
+    _ = tasks.sleep(1ms)
+  }
+
+  _ = game.wait_for_end()
+  check_the_sketchbook_is_taken(state)
+}
+
 fn main() {
   for _ in 0..10 {
     io.with_temp_folder(state => check_a_kill_after_ctrl_z(state, none))
     io.with_temp_folder(state => check_a_kill_after_ctrl_z(state, 100ms))
+    io.with_temp_folder(state => check_ctrl_c_repeated(state))
   }
 
   io.with_temp_folder(state => check_fg_after_ctrl_z(state))
