@@ -1,6 +1,7 @@
 // These tests run copies of the real main on a simulated machine, each with its own terminal.
 import file_details
 import io
+import unix
 import extra/tui
 import server/scenarios { HostProcess, becomes_true, main_host, read_file_bytes, start_command }
 import ./main
@@ -61,7 +62,7 @@ fn expect_refusal(reason: Str) {
 
 type Exit = quit | ctrl_c | hangup | term | kill
 
-fn end(game: HostProcess, exit: Exit) {
+fn begin_to_end(game: HostProcess, exit: Exit) {
   match exit {
     :quit => game.type_text("qy")
     :ctrl_c => game.type_text("\x03")
@@ -72,7 +73,10 @@ fn end(game: HostProcess, exit: Exit) {
       game.signal(:kill)
     }
   }
+}
 
+fn end(game: HostProcess, exit: Exit) {
+  begin_to_end(game, exit)
   expect game.wait_for_exit(1s) is not none
 }
 
@@ -442,13 +446,20 @@ test "whatever key gives the terminal back, the move before it is saved by then"
   })
 }
 
-// Once the game has left the screen, a real terminal turns the key into a signal.
-fn press_ctrl_c(game: HostProcess) {
+table Interruption | key: Str? | signal: unix.SignalKind {
+  ctrl_c           | "\x03"    | :int
+  ctrl_backslash   | "\x1c"    | :quit
+  hangup           | none      | :hup
+  term             | none      | :term
+}
+
+// Once the game has left the screen, a real terminal turns these keys into signals.
+fn interrupt(game: HostProcess, interruption: Interruption) {
   if game.exit_code() is not none { return }
-  if game.terminal_output().contains("\x1b[?1049l") {
-    game.signal(:int)
+  if interruption.key is some(key) and not game.terminal_output().contains("\x1b[?1049l") {
+    game.type_text(key)
   } else {
-    game.type_text("\x03")
+    game.signal(interruption.signal)
   }
 }
 
@@ -463,10 +474,36 @@ test "on a slow disk, a second Ctrl-C doesn't lose the last move" with scenarios
     game.type_text("\r")
     for pause in [100ms, 150ms] {
       scenarios.wait(pause)
-      press_ctrl_c(game)
+      interrupt(game, :ctrl_c)
     }
 
     expect game.wait_for_exit(2s) == 130
     expect_the_sketchbook_taken()
+  })
+}
+
+test "however an ending is interrupted, the last move is saved or the game says that it isn't"
+    with scenarios {
+  (exit, interruption) = (each(Exit.quit, :ctrl_c, :hangup, :term), each(Interruption.all))
+  (pause, is_full) = (each(1ms, 100ms, 300ms), each(false, true))
+  on_machine(() => {
+    game = start_game()
+    press(game, "\r\r\r\x7f1LKH\rj", "Take it")
+    scenarios.set_disk_fault(if is_full { :full } else { :slow(200ms) })
+    game.type_text("\r")
+    scenarios.wait(10ms)
+    begin_to_end(game, exit)
+    for _ in 0..4 {
+      scenarios.wait(pause)
+      interrupt(game, interruption)
+    }
+
+    expect game.wait_for_exit(2s) is not none
+    if is_full {
+      expect last_words(game) is [line] and line.contains("isn't saved")
+    } else {
+      expect last_words(game).is_empty()
+      expect_the_sketchbook_taken()
+    }
   })
 }
