@@ -16,7 +16,7 @@ Rules 1 to 8 hold within each petition's patrol. Starting a petition over begins
 8. Asking about one thing never counts as asking about another, and never moves an object.
 9. When I come back to a petition, from another one or another sitting, its town is exactly as I left it.
 10. A worse report never replaces a better, and a petition that has opened stays open.
-11. Quitting, Ctrl-C and closing the terminal lose nothing that can be saved, and after Ctrl-Z it's saved by the time that I have my shell back. Being killed loses at most the last second, and never spoils the save. When the game says that the patrol is saved, or ends without a word, the next start carries on from there, unless it's killed or the save is changed afterwards.
+11. Quitting, Ctrl-C (however often it's pressed) and closing the terminal lose nothing that can be saved, and after Ctrl-Z it's saved by the time that I have my shell back. Being killed loses at most the last second, and never spoils the save. When the game says that the patrol is saved, or ends without a word, the next start carries on from there, unless it's killed or the save is changed afterwards.
 12. A save that's unreadable, damaged, against the rules or in use by another copy is refused, and left untouched. The game never saves over a file that it hasn't read, and never shows a new campaign in place of one that it's denied.
 13. After an undo, every object and all of history are exactly as they were before that move.
 14. An undo never touches another petition's patrol.

@@ -2,7 +2,9 @@
 import cli
 import io
 import screen_io { ScreenIo }
+import sockets
 import terminal
+import unix
 import extra/term_ui as ui
 import ./save_file { Latch, LockHolder }
 import ./sitting { Sitting }
@@ -13,29 +15,37 @@ data Options is cli.Cli {}
 // How long the program has to finish after a signal such as SIGTERM.
 const time_to_stop = 5s
 
-// Takes over the terminal, runs the view until it ends, and then puts the terminal back.
-fn run_on_screen(edit sitting: Sitting) -> ui.Ending {
+// Takes over the terminal, runs the view until it ends, and then puts the terminal back. Also
+// returns the signal that ended it, if one did.
+fn run_on_screen(edit sitting: Sitting) -> (ui.Ending, unix.SignalKind?) {
   options = ui.Options { uses_mouse: false, uses_alt: false }
-  (ending, received) = terminal.full_screen(time_to_stop, screen => with ScreenIo = screen.io() {
+  terminal.full_screen(time_to_stop, screen => with ScreenIo = screen.io() {
     sitting.save()  // so that the first frame can say if there's nowhere to save
     ui.run(edit sitting, options, (edit draft, edit provider) => with ui.View = edit provider {
       draft.show()
     })
   })
+}
 
-  // If a signal stopped the program, it exits by that signal once main has returned.
-  if received is some(signal) { Signals.exit_with_signal(signal) }
-  ending
+// Once the terminal is back, Ctrl-C and Ctrl-Z are signals again, and no signal may cut the last
+// save short. The screen catches its own, so ignoring them from before it opens leaves no gap.
+fn run_and_save(edit sitting: Sitting) -> (ui.Ending, unix.SignalKind?) {
+  sockets.ignore_signals([:int, :quit, :hup, :term], () => {
+    outcome = run_on_screen(edit sitting)
+    sockets.receive_signals([:tstp], _ => sitting.save())
+    if sitting.problem is some(problem) { Log.line("declare: the patrol isn't saved: {problem}") }
+    outcome
+  })
 }
 
 fn play() -> u8 {
   var sitting = Sitting.open() catch e { return io.report(1, "declare: {e.message}") }
-  ending = run_on_screen(edit sitting) catch e {
+  (ending, received) = run_and_save(edit sitting) catch e {
     return io.report(1, "declare: can't use the terminal: {e}")
   }
 
-  sitting.save()
-  if sitting.problem is some(problem) { Log.line("declare: the patrol isn't saved: {problem}") }
+  // If a signal stopped the program, it exits by that signal once main has returned.
+  if received is some(signal) { Signals.exit_with_signal(signal) }
 
   match ending {
     :quit => 0
