@@ -37,3 +37,13 @@ test "it says so if there's no terminal" {
   Terminal.attached = false
   expect main() == 1 and Log.lines.any(line => line.contains("can't use the terminal"))
 }
+
+// A real terminal makes a signal of any Ctrl-C that's left, and then drops the output that it
+// hasn't shown yet, which may be the codes that put the screen back.
+test "a Ctrl-C that comes straight after the first is taken as a key" {
+  run_as_written()
+  Stdin.after(1s, "\x03")
+  Stdin.after(1s + each(1ms, 10ms), "\x03")
+  expect main() == 130 and Terminal.mode is :normal
+  expect Stdin.input.is_empty() and Stdin.scheduled.is_empty()
+}
