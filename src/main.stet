@@ -3,6 +3,7 @@ import cli
 import io
 import screen_io { ScreenIo }
 import sockets
+import tasks
 import terminal
 import unix
 import extra/term_ui as ui
@@ -15,15 +16,28 @@ data Options is cli.Cli {}
 // How long the program has to finish after a signal such as SIGTERM.
 const time_to_stop = 5s
 
+// A Ctrl-C that comes just as the terminal is put back would make it discard the codes that do
+// that.
+fn drop_repeated_keys() {
+  tasks.limit_waits(25ms, () => {
+    while ScreenIo.read(4096) is :bytes(_) {}
+  })
+}
+
 // Takes over the terminal, runs the view until it ends, and then puts the terminal back. Also
 // returns the signal that ended it, if one did.
 fn run_on_screen(edit sitting: Sitting) -> (ui.Ending, unix.SignalKind?) {
   options = ui.Options { uses_mouse: false, uses_alt: false }
   terminal.full_screen(time_to_stop, screen => with ScreenIo = screen.io() {
     sitting.save()  // so that the first frame can say if there's nowhere to save
-    ui.run(edit sitting, options, (edit draft, edit provider) => with ui.View = edit provider {
-      draft.show()
-    })
+    ending = ui.run(
+      edit sitting,
+      options,
+      (edit draft, edit provider) => with ui.View = edit provider { draft.show() },
+    )
+
+    if ending is :interrupted { drop_repeated_keys() }
+    ending
   })
 }
 

@@ -437,8 +437,10 @@ test "whatever key gives the terminal back, the move before it is saved by then"
     game = start_game()
     press(game, "\r\r\r\x7f1LKH\rj", "Take it")
     game.type_bytes(concat(["\r", [u8(key)]]))
-    scenarios.wait(10ms)
-    if last_words(game).is_empty() {
+    scenarios.wait(100ms)
+    has_left = last_words(game).is_empty()
+    expect has_left or key is not 0x03 | 0x1a
+    if has_left {
       if game.exit_code() is none { game.signal(:kill) }
       expect game.wait_for_exit(1s) is not none
       expect_the_sketchbook_taken()
