@@ -8,6 +8,8 @@ import extra/tui
 // `screen` is a terminal emulator, on which the program's output is played.
 pub type Game { child: exec.Child, terminal: net.ConnId, screen: tui.Pane }
 
+pub fn save_in(state: Path) -> Path { "{state}/nothing-to-declare/campaign.save" }
+
 // The game saves under `state`, and has nowhere to save if that's none. It never sees the real
 // home.
 pub fn Game.start(state: Path?) -> Game {
@@ -44,6 +46,15 @@ fn Game.run(command: exec.Command, state: Path?) -> Game {
   Game { child, terminal, screen: tui.Pane.new(80, 24, 0) }
 }
 
+// Expects the game to end with this code, and to leave just this line on the terminal.
+pub fn Game.check_last_line(edit self, code: Int, line: Str) {
+  if @wait_for_end() != exec.StopResult.exited(code) { panic("it didn't exit with {code}") }
+
+  // The terminal has wrapped the line, at spaces or not.
+  shown = @text().replace("\n", "").replace(" ", "")
+  if shown != line.replace(" ", "") { panic("it said {@text()}") }
+}
+
 pub fn Game.text(self) -> Text { @screen.frame(0).text() }
 
 // Types the keys, and waits for the screen to show `expected`.
@@ -55,6 +66,11 @@ pub fn Game.press(edit self, keys: Str, expected: Str = "") {
     output = tasks.limit_waits(10s, () => @terminal.next()) catch _ { none }
     _ = @screen.push(output else panic("it didn't show {expected}, but {@text()}"))
   }
+}
+
+// Asks about the bicycles, and takes the sketchbook from the Chapel in 1420.
+pub fn Game.take_the_sketchbook(edit self) {
+  @press("\r\r\r\x7f1LKH\rj\r", "You take a mason's sketchbook")
 }
 
 pub fn Game.wait_for_end(edit self) -> exec.StopResult {

@@ -2,14 +2,9 @@
 import file_details
 import io
 import tasks
-import ./game { Game }
+import ./game { Game, save_in }
 
 type Exit = ctrl_c | closed_terminal | kill
-
-// Asks about the bicycles, and takes the sketchbook from the Chapel in 1420.
-fn take_the_sketchbook(edit game: Game) {
-  game.press("\r\r\r\x7f1LKH\rj\r", "You take a mason's sketchbook")
-}
 
 fn end(edit game: Game, exit: Exit) {
   match exit {
@@ -35,18 +30,10 @@ fn check_the_sketchbook_is_taken(state: Path) {
   end(edit game, :ctrl_c)
 }
 
-fn save_in(state: Path) -> Path { "{state}/nothing-to-declare/campaign.save" }
-
 fn check_refusal(state: Path, reason: Str) {
   before = io.read(save_in(state))
   var game = Game.start(state)
-  if game.wait_for_end() is not :exited(1) { panic("it wasn't refused") }
-
-  // The terminal has wrapped the line, at spaces or not.
-  shown = game.text().replace("\n", "").replace(" ", "")
-  expected = "declare: can't use the save \"{save_in(state).display()}\": {reason}"
-  if shown != expected.replace(" ", "") { panic("it said {game.text()}") }
-
+  game.check_last_line(1, "declare: can't use the save \"{save_in(state).display()}\": {reason}")
   if io.read(save_in(state)) != before { panic("the save was touched") }
 }
 
@@ -76,7 +63,7 @@ fn check_a_kill_after_ctrl_z(state: Path, pause: Duration?) {
 
 fn check_fg_after_ctrl_z(state: Path) {
   var shell = Game.start_from_shell(state)
-  take_the_sketchbook(edit shell)
+  shell.take_the_sketchbook()
   shell.press("\x1a", "Stopped")
   shell.press("fg; exit\r", "You take a mason's sketchbook")
   shell.press("u", "Kept 5/5  Disruption 0")
@@ -111,7 +98,7 @@ fn main() {
       var game = Game.start(state)
       game.press("", "Petition: The Town")
       check_refusal(state, "another copy of the game is using it")
-      take_the_sketchbook(edit game)
+      game.take_the_sketchbook()
       end(edit game, exit)
       check_the_sketchbook_is_taken(state)
 
