@@ -1,5 +1,6 @@
 // Starts the built program, PROGRAM, on saves that are symbolic links. Only it has the limits on
 // where a link may lead.
+import exec
 import file_details
 import io
 import ./game { Game, save_in }
@@ -54,7 +55,79 @@ fn check_link_out_during_a_sitting(state: Path) {
   if io.read(other) != before { panic("its target was touched") }
 }
 
+type Outcome = carries_on | new_game | refused
+
+// Each is run by a shell in the save's folder, which is $F and is under $S. There's a campaign in
+// each of kept, inner/kept and $S/outer/kept.
+const links: List<(Text, Outcome)> = [
+  ("ln -s kept campaign.save", :carries_on),
+  ("ln -s ./inner//../inner/kept campaign.save", :carries_on),
+  ("ln -s $F/kept campaign.save", :carries_on),
+  ("ln -s $(pwd -P)/inner/kept campaign.save", :carries_on),
+  ("ln -s ../nothing-to-declare/kept campaign.save", :carries_on),
+  ("ln -s $F/inner via; ln -s via/kept next; ln -s next campaign.save", :carries_on),
+  (`name=$(printf '\377'); mv kept $name; ln -s $name campaign.save`, :carries_on),
+  ("ln -s gone campaign.save", :new_game),
+  ("ln -s ../outer/kept campaign.save", :refused),
+  ("ln -s $S/outer/kept campaign.save", :refused),
+  ("ln -s $F/../outer/kept campaign.save", :refused),
+  ("ln -s $S/gone/gone campaign.save", :refused),
+  ("mv $S/outer $F-too; ln -s $F-too/kept campaign.save", :refused),
+  ("ln -s $S/outer/kept next; ln -s next campaign.save", :refused),
+  ("ln -s ../../outer inner/via; ln -s inner/via/kept campaign.save", :refused),
+  ("ln -s . via; ln -s via/../outer/kept campaign.save", :refused),
+  ("ln -s .. campaign.save", :refused),
+  ("ln -s /../dev/null campaign.save", :refused),
+]
+
+fn check_link(
+  state: Path,
+  campaign: [u8],
+  is_folder_linked: Bool,
+  commands: Str,
+  outcome: Outcome,
+) {
+  folder: Path = "{state}/nothing-to-declare"
+  if is_folder_linked {
+    io.make_folders("{state}/moved")
+    file_details.make_symlink("moved", folder)
+  }
+
+  places: [Path] = [folder, "{folder}/inner", "{state}/outer"]
+  for place in places {
+    io.make_folders(place)
+    io.save("{place}/kept", campaign)
+  }
+
+  _ = exec.output(exec.any_shell("sh", "set -e; IFS=; cd $F; {commands}"), exec.Start {
+    settings: [exec.any_env("S", state.display()), exec.any_env("F", folder.display())],
+  })
+
+  Log.line("trying {commands}")
+  var game = Game.start(state)
+  if outcome is :refused { return game.check_last_line(1, "declare: {link_out(state)}") }
+  game.press(
+    "",
+    if outcome is :carries_on { "Kept 4/5  Disruption 3" } else { "Kept 5/5  Disruption 0" },
+  )
+  game.press("\r4q", "The patrol is saved.")
+  game.press("y")
+  game.check_last_line(0, "")
+  if io.stat_no_follow(save_in(state))?.kind != :link { panic("the link was replaced") }
+}
+
 fn main() {
+  campaign = io.with_temp_folder(state => {
+    move_a_campaign(state, "{state}/moved.save")
+    io.read("{state}/moved.save")
+  })
+
+  for (commands, outcome) in links {
+    for is_folder_linked in [false, true] {
+      io.with_temp_folder(state => check_link(state, campaign, is_folder_linked, commands, outcome))
+    }
+  }
+
   io.with_temp_folder(state => check_link_out_at_the_start(state, leads_to_nothing: false))
   io.with_temp_folder(state => check_link_out_at_the_start(state, leads_to_nothing: true))
   io.with_temp_folder(state => check_link_out_during_a_sitting(state))
