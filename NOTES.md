@@ -44,6 +44,7 @@ Rules 1 to 8 hold within each petition's patrol. Starting a petition over begins
 - `x` does nothing on a locked petition. Its question goes back to the list, whether it's answered by `y` or Esc. Starting over keeps the notebook, and doesn't take the petition up.
 - Quitting asks first, and says whether the patrol is saved. It doesn't ask at Ctrl-C, or on the verdict if the patrol is saved. Ctrl-H doesn't go back.
 - If denied access or a disk error keeps the game from telling whether there's a save, it's refused as an unreadable one is. Play goes on where there's plainly none and nowhere to put one, as when the folder's name is a file, a link to nothing or a loop of links.
+- A save that's a symbolic link out of its folder is refused, even if it leads to nothing, and the link and its target stay untouched. If one turns up during a sitting, it's "Not saved". A link that ends in the folder is followed, and its file is made if it's missing. The game looks at nothing outside the folder, so a link that only comes back in through another link out there counts as leading out, unless that one is the folder's own name.
 - A save that fails is tried again until one succeeds. If a file turns up in the save's place after the start, it says "Not saved".
 - The game looks at its save four times a second, at `q` and Ctrl-Z, and as it ends, even if nothing has been played. A save or a folder that's gone is written again. One that something else has changed is left untouched, and the patrol is "Not saved" until that file is removed or put back as it was.
 - While the window is smaller than 80x24, the patrol waits and the game's keys do nothing. Ctrl-C still quits.

@@ -2,6 +2,7 @@
 import io
 import settings
 import ./app { App }
+import ./links
 import ./save
 
 pub data Problem { message: LogLine }
@@ -44,7 +45,7 @@ pub fn open() -> (SaveFile, App) {
     if e.reason is :busy { fail refusal(path, "another copy of the game is using it") }
   }
 
-  found = read_if_there(path) catch e {
+  found = read_if_there(folder) catch io.Error(e) {
     if could_exist(folder) { fail Problem { message: "can't read the save {e}" } }
     none
   }
@@ -75,7 +76,12 @@ fn lock_folder(folder: Path) {
   Latch.hold(lock)
 }
 
-fn read_if_there(path: Path) -> List<u8>? {
+fn read_if_there(folder: Path) -> List<u8>? {
+  path = file_in(folder)
+  if links.leads_out(folder, "campaign.save") {
+    fail refusal(path, "it's a link out of its folder")
+  }
+
   stat = try io.stat(path)
 
   // Reading a pipe would hang.
@@ -92,10 +98,10 @@ pub fn SaveFile.write(edit self, contents: [u8]) {
   path = file_in(folder)
 
   // What was saved may have been removed or changed since, so it has to be read again.
-  if @attempted is none and @found == contents and read_if_there(path) == contents { return }
+  if @attempted is none and @found == contents and read_if_there(folder) == contents { return }
 
   lock_folder(folder)
-  found = read_if_there(path)
+  found = read_if_there(folder)
   if found is not none and found != @found and found != @attempted {
     fail refusal(path, "something else has changed it")
   }
