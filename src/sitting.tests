@@ -509,3 +509,19 @@ test "however an ending is interrupted, the last move is saved or the game says 
     }
   })
 }
+
+test "a backup that's restored while the game is saving isn't saved over" with scenarios {
+  was_removed = each(false, true)
+  on_machine(() => {
+    game = start_game()
+    press(game, "\r\r\r\x7f1LKH\rj", "Take it")
+    scenarios.set_disk_fault(:slow(200ms))
+    if was_removed { scenarios.remove_file(path) }
+    game.type_text("\rq")
+    scenarios.wait(100ms)
+    backup = save.encode(player.starting(:ringers))
+    scenarios.write_file(path, backup)
+    press(game, "", "It isn't saved.")
+    expect saved_bytes() == backup
+  })
+}
