@@ -35,7 +35,7 @@ fn file_in(folder: Path) -> Path { "{folder}/campaign.save" }
 // Returns the saved game, or a new one if there's no save. Fails if there's one that can't be used,
 // or if it can't tell whether there is one.
 pub fn open() -> (SaveFile, App) {
-  claim io.save never called
+  claim io.save never called and io.update never called
 
   folder = state_folder() else return (SaveFile { folder: none }, App.new())
   path = file_in(folder)
@@ -92,7 +92,8 @@ fn read_if_there(folder: Path) -> List<u8>? {
 // Makes the file hold `contents`, unless it has something that this game has neither read nor
 // written.
 pub fn SaveFile.write(edit self, contents: [u8]) {
-  claim before io.save(_, _, _) { lock_folder returned _ }
+  claim io.save never called
+  claim before io.update { lock_folder returned _ }
 
   folder = @folder else fail Problem { message: "neither XDG_STATE_HOME nor HOME is set" }
   path = file_in(folder)
@@ -102,11 +103,16 @@ pub fn SaveFile.write(edit self, contents: [u8]) {
 
   lock_folder(folder)
   found = read_if_there(folder)
-  if found is not none and found != @found and found != @attempted {
-    fail refusal(path, "something else has changed it")
-  }
+  changed = refusal(path, "something else has changed it")
+  if found is not none and found != @found and found != @attempted { fail changed }
 
   (@found, @attempted) = (found, copy contents)
-  io.save(path, contents)
+
+  // Unlike a plain save, this notices a file that's put there while the disk is syncing.
+  io.update(path, wait: 0s, f: now => {
+    if now is not none and now != found { fail changed }
+    copy contents
+  })
+
   (@found, @attempted) = (copy contents, none)
 }
