@@ -267,6 +267,7 @@ test "a save or a folder that's removed is written again, with no more play" wit
     scenarios.wait(1s)
     if is_whole_folder { remove_the_folder() } else { scenarios.remove_file(path) }
     scenarios.wait(2s)
+    expect_refusal("another copy")
     if exit is :quit { press(game, "q", "The patrol is saved.") }
     end(game, exit)
     expect last_words(game).is_empty() and (exit is not :quit or game.exit_code() == 0)

@@ -60,6 +60,7 @@ type Outcome = carries_on | new_game | refused
 // Each is run by a shell in the save's folder, which is $F and is under $S. There's a campaign in
 // each of kept, inner/kept and $S/outer/kept.
 const links: List<(Text, Outcome)> = [
+  ("mv kept campaign.save", :carries_on),
   ("ln -s kept campaign.save", :carries_on),
   ("ln -s ./inner//../inner/kept campaign.save", :carries_on),
   ("ln -s $F/kept campaign.save", :carries_on),
@@ -99,11 +100,12 @@ fn check_link(
     io.save("{place}/kept", campaign)
   }
 
-  _ = exec.output(exec.any_shell("sh", "set -e; IFS=; cd $F; {commands}"), exec.Start {
+  _ = exec.output(exec.any_command(["sh", "-ec", "IFS=; cd $F; {commands}"]), exec.Start {
     settings: [exec.any_env("S", state.display()), exec.any_env("F", folder.display())],
   })
 
   Log.line("trying {commands}")
+  kind = io.stat_no_follow(save_in(state))?.kind
   var game = Game.start(state)
   if outcome is :refused { return game.check_last_line(1, "declare: {link_out(state)}") }
   game.press(
@@ -113,7 +115,7 @@ fn check_link(
   game.press("\r4q", "The patrol is saved.")
   game.press("y")
   game.check_last_line(0, "")
-  if io.stat_no_follow(save_in(state))?.kind != :link { panic("the link was replaced") }
+  if io.stat_no_follow(save_in(state))?.kind != kind { panic("the link was replaced") }
 }
 
 fn main() {
