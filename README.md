@@ -28,7 +28,16 @@ It needs a UTF-8 terminal of at least 80x24.
 `!` is out of place, `✓` stands, `✗` doesn't, `♥` is one of the petition's wishes, `◆` is an object and `?` is something to ask about. To begin, press Enter three times, and Nan Spoke will tell you about her bicycles.
 
 ## Saving
-The game saves as you play, in `$XDG_STATE_HOME/nothing-to-declare/campaign.save`, or else in `~/.local/state/nothing-to-declare/`. If it can't, you can play on, and it says "Not saved" until it can. It won't start if the save is unreadable, damaged or against the rules, or if another copy is using it. The town is saved, but not your moves, so there's nothing to undo at the start of a sitting, or after you take up another petition or start over the one in hand.
+The game saves as you play, in `$XDG_STATE_HOME/nothing-to-declare/campaign.save`, or else in `~/.local/state/nothing-to-declare/`. If it can't, you can play on. It says "Not saved" until it can, and prints the reason at the end if it still can't. If the save or its folder is removed while you play, it's written again. If something else changes the save, it's left alone, and your patrol isn't saved.
+
+The game won't start if the save is unreadable, damaged or against the rules, if another copy is using it, or if access is denied so that it can't tell whether there's one. The town is saved, but not your moves, so there's nothing to undo at the start of a sitting, or after you take up another petition or start over the one in hand.
+
+**To keep the save somewhere else,** quit, move the whole folder and put a symbolic link in its place. A save that's itself a link out of its folder is refused.
+
+Some limits:
+- A relative XDG_STATE_HOME is taken from the folder that you start in.
+- A folder that's swapped during a sitting may let a second copy start.
+- A read-only folder may print an extra line at the end. So may a save that's swapped for a link, or a folder that's removed, just as it's being written. A linked folder that you're denied access to is refused with extra lines.
 
 **To begin afresh,** quit the game and remove that folder, or move it away to keep it:
 
@@ -85,10 +94,13 @@ Most of these tests play drawn patrols, and compare them with a slow model of th
 - The marker and the answer on the screen are those of the chosen thing, and the arrows and the notebook carry on from it.
 - Keys reach the game from a terminal, and `x`, the arrows and the rest mean what the table says. What Enter, Space, `u`, `q` and `y` mean is proved. test/run.stet plays a whole patrol in the built program, and undoes it.
 - A save reads back as it was written, and is refused if it's cut short or has any one bit changed. A power cut during a save leaves the old one or the new.
-- Quitting, Ctrl-C, a closed terminal and a kill after a second lose nothing, a second copy is refused, and "Not saved" comes and goes with a failing disk. src/sitting.tests tries these on a simulated machine, and test/sittings.stet tries the endings and refusals in the built program.
+- Quitting, Ctrl-C however often it's pressed, a closed terminal, and a kill after a second or after Ctrl-Z lose nothing. A second copy is refused, and "Not saved" comes and goes with a failing disk. src/sitting.tests tries these on a simulated machine, and test/sittings.stet tries the endings and refusals in the built program.
+- In drawn sittings where the save is removed or replaced, the next start carries on, or else the other file is untouched and the game has said that the patrol isn't saved. A file that's put there during a save is kept too, unless it comes in the instant before the new save takes its place.
+- No permissions on the save or the two folders above it, and no run of disk errors, give a new campaign in place of a saved one.
+- Links that stay in the save's folder work, and those that leave it are refused with one line. test/links.stet tries them in the built program.
 
 ## What's checked as it runs
 Drawing and saving aren't proved free of panics. Their arithmetic and indexes are checked as the game runs. That each cause is earlier than its effect is checked when the program is built.
 
 ## The code
-src/town.stet names everything, and src/story/ has the causes and the words, which spoil the puzzle. src/history.stet, src/timeline.stet, src/move.stet and src/report.stet are the rules. src/app.stet obeys the player, and src/screens/ draws. src/save.stet is the save's format, src/save_file.stet keeps it on the disk, and src/sitting.stet decides when. For tests, src/model.tests has the model, src/player.tests plays by the game's commands and src/reader.tests reads the screen.
+src/town.stet names everything, and src/story/ has the causes and the words, which spoil the puzzle. src/history.stet, src/timeline.stet, src/move.stet and src/report.stet are the rules. src/app.stet obeys the player, and src/screens/ draws. src/save.stet is the save's format, src/save_file.stet keeps it on the disk, src/sitting.stet decides when, and src/links.stet works out where a link leads. For tests, src/model.tests has the model, src/player.tests plays by the game's commands and src/reader.tests reads the screen.

@@ -1,4 +1,5 @@
 # Reviews
+Bugs 1 to 5 have since been fixed. The owner has kept bug 6 and the points to decide as they are, and README.md and NOTES.md describe them.
 
 ## 2027-01-09, at 7f48bfe
 Three bugs, all in saving, and none in the game's rules. Each was seen in the built program, on an 80x24 terminal.
