@@ -242,7 +242,16 @@ test "a save that turns up after the start isn't saved over" with scenarios {
   })
 }
 
-fn remove_the_folder() { main_host().run_function(() => io.remove_tree(folder)) }
+// Like rm -r, this fails if the game saves into a folder that it has just emptied, so it's tried
+// again.
+fn remove(gone: Path) {
+  main_host().run_function(() => {
+    loop {
+      io.remove_tree(gone) catch io.Error { reason: :not_empty, .. } { continue }
+      break
+    }
+  })
+}
 
 fn saved_bytes() -> List<u8> { read_file_bytes(path) else panic("there's no save") }
 
@@ -265,7 +274,7 @@ test "a save or a folder that's removed is written again, with no more play" wit
     game = start_game()
     take_the_sketchbook(game)
     scenarios.wait(1s)
-    if is_whole_folder { remove_the_folder() } else { scenarios.remove_file(path) }
+    if is_whole_folder { remove(folder) } else { scenarios.remove_file(path) }
     scenarios.wait(2s)
     expect_refusal("another copy")
     if exit is :quit { press(game, "q", "The patrol is saved.") }
@@ -319,7 +328,7 @@ test "q on the verdict saves again if the folder is gone, and asks if the save i
     game = start_game()
     press(game, "r\r", "NOTHING TO DECLARE")
     scenarios.wait(1s)
-    if is_cut { scenarios.write_file(path, saved_bytes()[..200]) } else { remove_the_folder() }
+    if is_cut { scenarios.write_file(path, saved_bytes()[..200]) } else { remove(folder) }
     scenarios.wait(pause)
     if is_cut { return press(game, "q", "It isn't saved.") }
 
@@ -354,9 +363,7 @@ test "a sitting ends with the patrol saved, unless something else's file is ther
         }
         :pause(ms) => scenarios.wait(Duration.from_ms(ms) * 2)
         :remove_save | :remove_folder => {
-          main_host().run_function(
-            () => io.remove_tree(if happening is :remove_save { path } else { folder })
-          )
+          if happening is :remove_save { remove(path) } else { remove(folder) }
           intruder = none
         }
         :spoil | :replace => {
