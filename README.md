@@ -30,9 +30,9 @@ It needs a UTF-8 terminal of at least 80x24.
 ## Saving
 The game saves as you play, in `$XDG_STATE_HOME/nothing-to-declare/campaign.save`, or else in `~/.local/state/nothing-to-declare/`. If it can't, you can play on. It says "Not saved" until it can, and prints the reason at the end if it still can't. If the save or its folder is removed while you play, it's written again. If something else changes the save, it's left alone, and your patrol isn't saved.
 
-The game won't start if the save is unreadable, damaged or against the rules, if another copy is using it, or if access is denied so that it can't tell whether there's one. The town is saved, but not your moves, so there's nothing to undo at the start of a sitting, or after you take up another petition or start over the one in hand.
+The game won't start if the save is unreadable, damaged or against the rules, if another copy is using it, or if denied access or a disk error keeps it from telling whether there's one. The town is saved, but not your moves, so there's nothing to undo at the start of a sitting, or after you take up another petition or start over the one in hand.
 
-**To keep the save somewhere else,** quit, move the whole folder and put a symbolic link in its place. A save that's itself a link out of its folder is refused.
+**To keep the save somewhere else,** quit, move the whole folder and put a symbolic link in its place. If the folder that the link leads to is removed, the game doesn't make it again, since it may be on a disk that isn't mounted. A save that's itself a link out of its folder is refused.
 
 Some limits:
 - A relative XDG_STATE_HOME is taken from the folder that you start in.
