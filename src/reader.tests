@@ -27,6 +27,15 @@ pub fn columns_of(lines: [Str], left: Size, right: Size) -> List<Text> {
     .filter(part => not part.is_empty())
 }
 
+// Returns the officer's column and row in the street.
+pub fn officer_on(screen: Str) -> (Int, Int) {
+  for row, line in screen.lines() {
+    if line.char_list().find('@') is some(column) { return (column, row) }
+  }
+
+  panic("the officer isn't on the screen")
+}
+
 // The rows of a workshop's list, with their marks.
 pub fn list_on(screen: Str) -> List<Text> { columns_of(screen.lines()[11..23], 0, 29) }
 

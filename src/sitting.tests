@@ -6,6 +6,7 @@ import extra/tui
 import server/scenarios { HostProcess, becomes_true, main_host, read_file_bytes, start_command }
 import ./main
 import ./player
+import ./reader { officer_on }
 import ./town { Era, Petition }
 
 const folder = "/state/nothing-to-declare"
@@ -531,5 +532,77 @@ test "a backup that's restored while the game is saving isn't saved over" with s
     scenarios.write_file(path, backup)
     press(game, "", "It isn't saved.")
     expect saved_bytes() == backup
+  })
+}
+
+test "--help and an unknown option end the game before it makes the save's folder" with scenarios {
+  on_machine(() => {
+    help = scenarios.run_command("--help")
+    expect help.exit_code == 0 and help.stdout.starts_with("usage: declare")
+    expect scenarios.run_command("--nonsense") == scenarios.CommandResult {
+      exit_code: 2,
+      stderr: "declare: unknown option --nonsense (see --help)\n",
+    }
+
+    main_host().run_function(() => { expect not io.exists(folder) })
+  })
+}
+
+test "an officer who quits in a lane carries on from that spot" with scenarios {
+  on_machine(() => {
+    first = start_game()
+    press(first, "\rLk2", "A lane, in 1530.")
+    before = officer_on(screen(first))
+    end(first, :quit)
+
+    second = start_game()
+    press(second, "\r", "A lane, in 1530.")
+    expect officer_on(screen(second)) == before
+  })
+}
+
+test "a save that was cut and is put back is used again, with the play since" with scenarios {
+  on_machine(() => {
+    game = start_game()
+    take_the_sketchbook(game)
+    scenarios.wait(1s)
+    whole = saved_bytes()
+    scenarios.write_file(path, whole[..200])
+    press(game, "", "Not saved")
+    press(game, "u", "You undo taking")
+    expect scenarios.consistently(1s, () => saved_bytes() == whole[..200])
+
+    scenarios.write_file(path, whole)
+    expect becomes_true(1s, () => not screen(game).contains("Not saved"))
+    press(game, "q", "The patrol is saved.")
+    game.type_text("y")
+    expect game.wait_for_exit(1s) == 0 and last_words(game).is_empty()
+    expect screen(start_game()).contains("Kept 5/5  Disruption 0")
+  })
+}
+
+test "a linked folder's target isn't made again, and is used once it's back" with scenarios {
+  target: Path = "/elsewhere"
+  on_machine(() => {
+    main_host().run_function(() => {
+      io.make_folders("/state")
+      io.make_folders(target)
+      file_details.make_symlink(target, folder)
+    })
+
+    game = start_game()
+    take_the_sketchbook(game)
+    scenarios.wait(1s)
+    remove(target)
+    press(game, "", "Not saved")
+    expect scenarios.consistently(2s, () => screen(game).contains("Not saved"))
+    main_host().run_function(() => {
+      expect not io.exists(target)
+      io.make_folders(target)
+    })
+
+    expect becomes_true(1s, () => not screen(game).contains("Not saved"))
+    end(game, :quit)
+    expect_the_sketchbook_taken()
   })
 }

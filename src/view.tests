@@ -3,7 +3,7 @@ import random
 import ./app { Command, Item }
 import ./notebook
 import ./player { Deed }
-import ./reader { detail_on, list_on, says }
+import ./reader { detail_on, list_on, officer_on, says }
 import ./town { Object, Petition, Site, Thing }
 
 // Types the keys, and returns the text on the screen afterward.
@@ -21,15 +21,10 @@ fn screen_of_size(size: (Int, Int), typed: Str) -> Text {
 // Returns the text on the screen after these keys are typed.
 fn screen_after(typed: Str) -> Text { screen_of_size((80, 24), typed) }
 
-fn officer_column(screen: Str) -> Int? {
-  line = try screen.lines().first_where(row => row.contains("@"))
-  line.char_list().find('@')
-}
-
 test "the officer walks with arrows or letters, and strides with Shift" {
-  expect officer_column(screen_after("")) == 8
-  expect officer_column(screen_after(each("l", "\x1b[C"))) == 11
-  expect officer_column(screen_after(each("L", "\x1b[1;2C"))) == 17
+  expect officer_on(screen_after("")).0 == 8
+  expect officer_on(screen_after(each("l", "\x1b[C"))).0 == 11
+  expect officer_on(screen_after(each("L", "\x1b[1;2C"))).0 == 17
 }
 
 test "the bridge isn't there before it's built" {
@@ -37,7 +32,7 @@ test "the bridge isn't there before it's built" {
 }
 
 test "a large terminal has the page in its middle, and a small one is asked to grow" {
-  expect officer_column(screen_of_size((100, 40), "")) == 18
+  expect officer_on(screen_of_size((100, 40), "")).0 == 18
   expect screen_of_size(each((79, 24), (80, 23)), "").contains("Needs 80x24")
 }
 
@@ -401,4 +396,23 @@ test "the header picks out the era that the officer is in" {
   app = after(after(App.new(), :back), :travel(era))
   picked = page(app, 0).runs()[0].filter(run => run.style.reverse)
   expect picked.map(run => run.text) == [" {era.year} "]
+}
+
+test "a lane has a caption of its own, and nothing to go into" {
+  expect screen_after("Lk").lines()[18] == " A lane, in 1750."
+  expect screen_after("Lk\r") == screen_after("Lk")
+}
+
+test "the question suits the thing, and whether it stands" {
+  chapel = detail_on(screen_after("1LKH\r"))
+  expect chapel[0] == "St Tarry's chapel" and chapel.last() == "Enter “How did that come about?”"
+  spire = detail_on(screen_after("1LKH\rj\r\r2"))
+  expect spire[0] == "The spire" and spire.last() == "Enter “What would it have taken?”"
+}
+
+test "an object's account says whether it's honest, and where it's from" {
+  expect detail_on(screen_after("1LKH\rj"))[..2]
+    == ["A mason's sketchbook", "Honest goods, from the Chapel in 1420"]
+  expect detail_on(screen_after(trace_the_spinner + "j"))[..2]
+    == ["A fidget spinner", "Contraband, hidden at the Mill in 1420"]
 }

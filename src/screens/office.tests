@@ -165,3 +165,11 @@ test "the orders give the petition's wishes, and fit" {
   expect lines[..23].any(line => line.ends_with("these orders, quit"))
   expect lines[23] == " Enter patrol"
 }
+
+test "a report that can't be filed says to keep every wish, or to grant them if some are new" {
+  (petition, verb) = each((Petition.town, "keep"), (Petition.chandlers, "grant"))
+  var app = player.starting(petition)
+  app.obey(:report)
+  expect screen_of(app).lines()[23]
+    == " Esc close. To file this, seize everything and {verb} every wish."
+}
