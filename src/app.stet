@@ -5,7 +5,7 @@ import ./move { Move, before_it, could_be_latest, lead_to, past }
 import ./notebook { Notebook, forgets_nothing, is_in_sight }
 import ./patrol { Patrol }
 import ./report
-import ./street { Direction, Spot }
+import ./street { Direction }
 import ./timeline { Timeline, is_same_through, may_be_left, putting_back_restores }
 import ./town { Era, Object, Petition, Site, Thing }
 
@@ -60,14 +60,12 @@ pub type Page =
 // A value for each petition that has one, in the order of `Petition`.
 pub type ByPetition<T> = [T?; Petition.all.size]
 
-// The timeline, the era and the spot are the patrol for the petition in hand. `waiting` has the
-// others that have been begun, and `best` the least disruption that has been filed. `moves` has the
-// takes and leaves that can still be undone, with the latest last.
+// `patrol` belongs to the petition in hand, and `waiting` has the others that have been begun.
+// `best` has the least disruption that has been filed. `moves` has the takes and leaves that can
+// still be undone, with the latest last.
 pub type App {
   pub readonly petition: Petition = :town,
-  pub readonly timeline: Timeline,
-  pub readonly era: Era,
-  pub readonly spot: Spot,
+  pub readonly patrol: Patrol,
   pub readonly moves: List<Move> = [],
   pub readonly waiting: ByPetition<Patrol> = [none; Petition.all.size],
   pub readonly best: ByPetition<Int> = [none; Petition.all.size],
@@ -78,22 +76,24 @@ pub type App {
   pub readonly is_saved: Bool = true,  // false from when a save fails until one succeeds
   pub readonly has_quit: Bool = false,
 }
-  claim @spot.is_walkable()
+  claim @patrol.spot.is_walkable()
   // A visit is to the workshop that the officer is standing at, in the era that's shown.
-  claim if @visit is some(visit) { @spot.place() == visit.site.place and @era == visit.site.era }
+  claim if @visit is some(visit) {
+    @patrol.spot.place() == visit.site.place and @patrol.era == visit.site.era
+  }
   // What's chosen is in the workshop's list, and something is chosen unless that's empty.
-  claim if @visit is some(visit) { has_fair_choice(visit, @timeline, @notebook) }
-  claim if @page is some(page) { can_be_open(page, @petition, @timeline, @notebook) }
+  claim if @visit is some(visit) { has_fair_choice(visit, @patrol.timeline, @notebook) }
+  claim if @page is some(page) { can_be_open(page, @petition, @patrol.timeline, @notebook) }
   // Contraband can't be seized until it has been traced.
   claim every object: Object {
-    if @timeline.is_carried(object) { is_in_sight(object, @notebook) }
+    if @patrol.timeline.is_carried(object) { is_in_sight(object, @notebook) }
   }
   claim every petition: Petition, object: Object {
     if @waiting[Int(petition)] is some(patrol) and patrol.timeline.is_carried(object) {
       is_in_sight(object, @notebook)
     }
   }
-  claim lead_to(@moves, @timeline.whereabouts)
+  claim lead_to(@moves, @patrol.timeline.whereabouts)
   claim every move in @moves { is_in_sight(move.object, @notebook) }
   claim @waiting[Int(@petition)] is none
   claim every wish in @petition.wishes() { @notebook.knows(wish) }
@@ -137,15 +137,14 @@ spec fn can_be_open(
 }
 
 pub fn App.new() -> App {
-  claim every object: Object { result.timeline.site_of(object) == object.home() }
+  claim every object: Object { result.patrol.timeline.site_of(object) == object.home() }
   claim every thing: Thing { not result.notebook.has_asked(thing) }
   claim result.moves.is_empty()
   claim every object: Object, site: Site {
     result.notebook.can_name(object, site) == (site == object.home())
   }
 
-  Patrol { timeline, era, spot } = Patrol.new()
-  App { timeline, era, spot }
+  App { patrol: Patrol.new() }
 }
 
 // Carries on a campaign from an earlier sitting, at its orders and outside any workshop.
@@ -158,7 +157,7 @@ pub fn App.restore(
 ) -> App {
   claim if succeeds {
     result.petition == petition
-      and result.patrol(petition) == in_hand
+      and result.patrol == in_hand
       and result.waiting == waiting
       and result.best == best
       and result.notebook == notebook
@@ -170,7 +169,7 @@ pub fn App.restore(
   // A campaign that has been played is never refused.
   claim every app: App {
     if app.petition == petition
-        and app.patrol(petition) == in_hand
+        and app.patrol == in_hand
         and app.waiting == waiting
         and app.best == best
         and app.notebook == notebook {
@@ -201,8 +200,7 @@ pub fn App.restore(
     }
   }
 
-  Patrol { timeline, era, spot } = in_hand
-  App { petition, timeline, era, spot, waiting, best, notebook }
+  App { petition, patrol: in_hand, waiting, best, notebook }
 }
 
 fn has_traced_its_seizures(timeline: Timeline, notebook: Notebook) -> Bool {
@@ -215,11 +213,8 @@ fn has_traced_its_seizures(timeline: Timeline, notebook: Notebook) -> Bool {
 }
 
 // Returns a petition's patrol as it was left, or as it will begin.
-pub fn App.patrol(self, petition: Petition) -> Patrol {
-  if petition == @petition {
-    return Patrol { timeline: @timeline, era: @era, spot: @spot }
-  }
-
+pub fn App.patrol_of(self, petition: Petition) -> Patrol {
+  if petition == @petition { return @patrol }
   @waiting[Int(petition)] else Patrol.new()
 }
 
@@ -231,9 +226,9 @@ pub fn App.is_open(self, petition: Petition) -> Bool {
 
 pub fn App.note_save(edit self, has_succeeded: Bool) { @is_saved = has_succeeded }
 
-pub fn App.site(self) -> Site? { Site { place: try @spot.place(), era: @era } }
+pub fn App.site(self) -> Site? { Site { place: try @patrol.spot.place(), era: @patrol.era } }
 
-pub fn App.items_at(self, site: Site) -> List<Item> { items(site, @timeline, @notebook) }
+pub fn App.items_at(self, site: Site) -> List<Item> { items(site, @patrol.timeline, @notebook) }
 
 // Returns what the officer can see at a site, or knows of there.
 fn items(site: Site, timeline: Timeline, notebook: Notebook) -> List<Item> {
@@ -302,8 +297,8 @@ spec fn takes(app: App, command: Command, object: Object) -> Bool {
 spec fn leaves(app: App, command: Command, object: Object) -> Bool {
   command is :act
     and app.page is some(:satchel(row))
-    and app.timeline.displaced().get(row) == object
-    and app.timeline.site_of(object) is none
+    and app.patrol.timeline.displaced().get(row) == object
+    and app.patrol.timeline.site_of(object) is none
     and app.visit is some(visit)
     and may_be_left(object, visit.site)
 }
@@ -318,7 +313,7 @@ spec fn undoes(app: App, command: Command) -> Bool {
 }
 
 // Where each press of u would put the objects, with the first press last.
-spec fn way_back(app: App) -> [Whereabouts] { past(app.moves, app.timeline.whereabouts) }
+spec fn way_back(app: App) -> [Whereabouts] { past(app.moves, app.patrol.timeline.whereabouts) }
 
 // Enter, on the row of a petition that's open and isn't in hand.
 spec fn takes_up(app: App, command: Command, petition: Petition) -> Bool {
@@ -341,7 +336,9 @@ spec fn carries_on(app: App, command: Command) -> Bool {
 
 // Enter, on a report that's acceptable.
 spec fn files(app: App, command: Command) -> Bool {
-  command is :act and app.page is some(:report) and report.is_acceptable(app.petition, app.timeline)
+  command is :act
+    and app.page is some(:report)
+    and report.is_acceptable(app.petition, app.patrol.timeline)
 }
 
 pub fn App.obey(edit self, command: Command) {
@@ -354,16 +351,16 @@ pub fn App.obey(edit self, command: Command) {
     if takes_up(old self, command, petition) {
       @petition == petition
         and @page is some(:orders)
-        and @patrol(petition) == (old self).patrol(petition)
+        and @patrol_of(petition) == (old self).patrol_of(petition)
     }
   }
 
   // Unless it's started over, nothing happens to a patrol that isn't in hand, or is being put down.
   claim every petition: Petition {
     if starts_over(old self, command, petition) {
-      @patrol(petition) == Patrol.new()
+      @patrol_of(petition) == Patrol.new()
     } else if petition != @petition {
-      @patrol(petition) == (old self).patrol(petition)
+      @patrol_of(petition) == (old self).patrol_of(petition)
     }
   }
 
@@ -374,7 +371,7 @@ pub fn App.obey(edit self, command: Command) {
 
   // Only filing changes a best report, and only for the better.
   claim every petition: Petition {
-    (was, filed) = ((old self).best_filed(petition), report.disrupted(old @timeline).size)
+    (was, filed) = ((old self).best_filed(petition), report.disrupted(old @patrol.timeline).size)
     if files(old self, command) and petition == old @petition {
       @best_filed(petition) == min(was else filed, filed)
     } else {
@@ -389,7 +386,7 @@ pub fn App.obey(edit self, command: Command) {
   // Apart from an undo, only taking or leaving moves an object, and only between the satchel and
   // where the officer is.
   claim every object: Object {
-    (was, now) = ((old @timeline).site_of(object), @timeline.site_of(object))
+    (was, now) = ((old @patrol.timeline).site_of(object), @patrol.timeline.site_of(object))
     if takes(old self, command, object) {
       was is some(site) and site == old @site() and now is none
     } else if leaves(old self, command, object) {
@@ -406,43 +403,49 @@ pub fn App.obey(edit self, command: Command) {
   claim if not carries_on(old self, command) {
     @moves.is_empty()
   } else if undoes(old self, command) {
-    way_back(old self) == way_back(self) + [@timeline.whereabouts]
-  } else if @timeline.whereabouts == old @timeline.whereabouts {
+    way_back(old self) == way_back(self) + [@patrol.timeline.whereabouts]
+  } else if @patrol.timeline.whereabouts == old @patrol.timeline.whereabouts {
     @moves == old @moves
   } else {
-    way_back(self) == way_back(old self) + [old @timeline.whereabouts]
+    way_back(self) == way_back(old self) + [old @patrol.timeline.whereabouts]
   }
 
-  claim if @timeline.whereabouts == old @timeline.whereabouts { @timeline == old @timeline }
+  claim if @patrol.timeline.whereabouts == old @patrol.timeline.whereabouts {
+    @patrol.timeline == old @patrol.timeline
+  }
 
   // Nothing changes in the year that the officer is standing in, or before it. An undo may take the
   // officer to another year first.
   claim if carries_on(old self, command) {
-    era = if undoes(old self, command) { @era } else { old @era }
-    is_same_through(era.year, @timeline.history, old @timeline.history)
+    era = if undoes(old self, command) { @patrol.era } else { old @patrol.era }
+    is_same_through(era.year, @patrol.timeline.history, old @patrol.timeline.history)
   }
 
   // It does so just if it has to, and then goes to the year of the move.
   claim if undoes(old self, command) and (old @moves).last() is some(move) {
-    can_stay = is_same_through(old @era.year, @timeline.history, old @timeline.history)
-    @spot == old @spot and @era == if can_stay { old @era } else { move.site.era }
+    can_stay =
+      is_same_through(old @patrol.era.year, @patrol.timeline.history, old @patrol.timeline.history)
+    @patrol.spot == old @patrol.spot
+      and @patrol.era == if can_stay { old @patrol.era } else { move.site.era }
   }
 
   // A move or an undo opens the page of changes, which has all that came or went and nothing else.
   claim every object: Object {
     if carries_on(old self, command)
-        and @timeline.site_of(object) != (old @timeline).site_of(object) {
+        and @patrol.timeline.site_of(object) != (old @patrol.timeline).site_of(object) {
       @page is some(:ripple(ripple))
         and ripple.move.object == object
         and ripple.is_undo == undoes(old self, command)
-        and ripple.has_traveled == (@era != old @era)
+        and ripple.has_traveled == (@patrol.era != old @patrol.era)
         and (if ripple.is_undo {
           ripple.move == (old @moves).last()
         } else {
-          ripple.move.site == old @site() and ripple.move.is_take == @timeline.is_carried(object)
+          ripple.move.site == old @site()
+            and ripple.move.is_take == @patrol.timeline.is_carried(object)
         })
         and every thing: Thing {
-          ripple.things.has(thing) == (@timeline.stands(thing) != (old @timeline).stands(thing))
+          ripple.things.has(thing)
+            == (@patrol.timeline.stands(thing) != (old @patrol.timeline).stands(thing))
         }
     }
   }
@@ -483,7 +486,7 @@ pub fn App.obey(edit self, command: Command) {
     @chosen() == Item.thing(thing)
       and @page is none
       and @visit?.site == (old @visit)?.site
-      and @timeline == old @timeline
+      and @patrol.timeline == old @patrol.timeline
       and every other: Thing {
         @notebook.has_asked(other) == (other == thing or (old @notebook).has_asked(other))
       }
@@ -494,7 +497,7 @@ pub fn App.obey(edit self, command: Command) {
   claim if old @visit is some(visit) and @visit?.site != visit.site {
     old @page is none and command is :back | :travel(_)
       or not carries_on(old self, command)
-      or undoes(old self, command) and @era != old @era and @visit?.site == @site()
+      or undoes(old self, command) and @patrol.era != old @patrol.era and @visit?.site == @site()
   }
 
   // What's chosen stays so until the officer steps through the list, goes away or takes it,
@@ -539,8 +542,8 @@ pub fn App.obey(edit self, command: Command) {
     }
   }
 
-  proof if @timeline.whereabouts == (old @timeline).whereabouts {
-    putting_back_restores(@timeline, old @timeline)
+  proof if @patrol.timeline.whereabouts == (old @patrol.timeline).whereabouts {
+    putting_back_restores(@patrol.timeline, old @patrol.timeline)
   }
 }
 
@@ -548,8 +551,8 @@ fn App.obey_outdoors(edit self, command: Command) {
   proved require @visit is none
 
   match command {
-    :step(direction) => @spot = @spot.step(direction)
-    :stride(direction) => @spot = @spot.stride(direction)
+    :step(direction) => @patrol.spot = @patrol.spot.step(direction)
+    :stride(direction) => @patrol.spot = @patrol.spot.stride(direction)
     :travel(era) => @travel(era)
     :act => if @site() is some(site) { @enter(site) }
     else => {}
@@ -580,7 +583,9 @@ fn App.obey_on_page(edit self, command: Command, page: Page) {
 
   match page {
     :ripple(_) | :orders | :verdict => if command is :act { @page = none }
-    :report => if command is :act and report.is_acceptable(@petition, @timeline) { @file_report() }
+    :report => if command is :act and report.is_acceptable(@petition, @patrol.timeline) {
+      @file_report()
+    }
     :petitions(chosen) => @obey_in_petitions(command, chosen)
     :starting_over(petition) => if command is :yes { @start_over(petition) }
     :resignation => {}
@@ -590,10 +595,10 @@ fn App.obey_on_page(edit self, command: Command, page: Page) {
 }
 
 fn App.file_report(edit self) {
-  proved require report.is_acceptable(@petition, @timeline)
+  proved require report.is_acceptable(@petition, @patrol.timeline)
 
-  disruption = report.disrupted(@timeline).size
-  proof report.least_cannot_be_beaten(@petition, @timeline)
+  disruption = report.disrupted(@patrol.timeline).size
+  proof report.least_cannot_be_beaten(@petition, @patrol.timeline)
   @best[Int(@petition)] = min(@best_filed(@petition) else disruption, disruption)
   @page = :verdict
 }
@@ -613,26 +618,21 @@ fn App.take_up(edit self, petition: Petition) {
 
   @page = :orders
   if petition == @petition { return }
-  (current, next) = (@patrol(@petition), @patrol(petition))
-  @waiting[Int(@petition)] = current
+  next = @patrol_of(petition)
+  @waiting[Int(@petition)] = @patrol
   @waiting[Int(petition)] = none
-  (@petition, @timeline, @era, @spot, @visit) = (petition, next.timeline, next.era, next.spot, none)
-  @moves = []
+  (@petition, @patrol, @visit, @moves) = (petition, next, none, [])
   @notebook.note(petition.wishes())
 }
 
 fn App.start_over(edit self, petition: Petition) {
   @page = :petitions(petition)
   @waiting[Int(petition)] = none
-  if petition == @petition {
-    fresh = Patrol.new()
-    (@timeline, @era, @spot, @visit) = (fresh.timeline, fresh.era, fresh.spot, none)
-    @moves = []
-  }
+  if petition == @petition { (@patrol, @visit, @moves) = (Patrol.new(), none, []) }
 }
 
 fn App.obey_in_satchel(edit self, command: Command, row: Size) {
-  objects = @timeline.displaced()
+  objects = @patrol.timeline.displaced()
   match command {
     :step(direction) => @page = :satchel(next_row(row, direction, objects.size))
     :act => if objects.get(row) is some(object) and @visit is some(visit) {
@@ -669,20 +669,20 @@ fn App.thing_in_view(self) -> Thing {
 fn App.leave(edit self, object: Object, site: Site) {
   proved require @site() == site
 
-  var changed = copy @timeline
+  var changed = copy @patrol.timeline
   changed.leave(object, site) catch _ { return }  // The satchel's page already shows the reason.
   @notebook.note_left(object, site)
   move = Move { object, site, is_take: false }
-  @change_history(Ripple { move, things: changed.differences(@timeline) }, changed)
+  @change_history(Ripple { move, things: changed.differences(@patrol.timeline) }, changed)
 }
 
 fn App.pick_up(edit self, object: Object, site: Site) {
-  proved require @site() == site and is_listed(:object(object), site, @timeline, @notebook)
+  proved require @site() == site and is_listed(:object(object), site, @patrol.timeline, @notebook)
 
-  var changed = copy @timeline
+  var changed = copy @patrol.timeline
   changed.pick_up(object, site) catch _ { panic("only objects that are here are listed") }
   move = Move { object, site, is_take: true }
-  @change_history(Ripple { move, things: changed.differences(@timeline) }, changed)
+  @change_history(Ripple { move, things: changed.differences(@patrol.timeline) }, changed)
 }
 
 fn App.undo(edit self) {
@@ -691,11 +691,11 @@ fn App.undo(edit self) {
     return
   }
 
-  changed = move.undone(@timeline)
-  things = changed.differences(@timeline)
+  changed = move.undone(@patrol.timeline)
+  things = changed.differences(@patrol.timeline)
 
   // Nothing may change in the year that the officer is standing in, or before it.
-  has_traveled = things.any(thing => thing.year <= @era.year)
+  has_traveled = things.any(thing => thing.year <= @patrol.era.year)
   if has_traveled { @travel(move.site.era) }
   @change_history(Ripple { move, things, is_undo: true, has_traveled }, changed)
 }
@@ -704,34 +704,34 @@ fn App.undo(edit self) {
 fn App.change_history(edit self, take ripple: Ripple, take changed: Timeline) {
   proved require if ripple.is_undo {
     @moves.last() == ripple.move
-      and changed.whereabouts == before_it(ripple.move, @timeline.whereabouts)
+      and changed.whereabouts == before_it(ripple.move, @patrol.timeline.whereabouts)
   } else {
     could_be_latest(ripple.move, changed.whereabouts)
-      and before_it(ripple.move, changed.whereabouts) == @timeline.whereabouts
+      and before_it(ripple.move, changed.whereabouts) == @patrol.timeline.whereabouts
       and is_in_sight(ripple.move.object, @notebook)
   }
 
   if ripple.is_undo { _ = @moves.pop() } else { @moves.push(ripple.move) }
-  @timeline = changed
+  @patrol.timeline = changed
   @notebook.note(ripple.things)
   @page = :ripple(ripple)
   if @visit is some(visit) {
-    @visit = Visit.new(visit.site, @timeline, @notebook, keeping: visit.chosen)
+    @visit = Visit.new(visit.site, @patrol.timeline, @notebook, keeping: visit.chosen)
   }
 }
 
 // An officer who's in a workshop stays in it.
 fn App.travel(edit self, era: Era) {
-  if era == @era { return }
-  if @visit is some(visit) { @enter(Site { ..visit.site, era }) } else { @era = era }
+  if era == @patrol.era { return }
+  if @visit is some(visit) { @enter(Site { ..visit.site, era }) } else { @patrol.era = era }
 }
 
 fn App.enter(edit self, site: Site) {
-  proved require @spot.place() == site.place
+  proved require @patrol.spot.place() == site.place
 
-  @era = site.era
-  @notebook.inspect(site, @timeline)
-  @visit = Visit.new(site, @timeline, @notebook)
+  @patrol.era = site.era
+  @notebook.inspect(site, @patrol.timeline)
+  @visit = Visit.new(site, @patrol.timeline, @notebook)
 }
 
 // Moves a list's selection up or down, and around at its ends.

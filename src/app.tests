@@ -11,7 +11,7 @@ fn lend(edit app: App, object: Object, place: Place) {
 fn solve(edit app: App) {
   player.follow_every_lead(edit app)
   for object in Object.all {
-    if not app.timeline.is_carried(object) { player.pick_up(edit app, object) }
+    if not app.patrol.timeline.is_carried(object) { player.pick_up(edit app, object) }
     if not object.is_contraband { player.leave(edit app, object, object.home()) }
   }
 
@@ -31,7 +31,7 @@ test "whatever was done first, the job can be finished with the least disruption
   solve(edit app)
   app.obey(:report)
   app.obey(:act)
-  expect app.page == :verdict and report.disrupted(app.timeline).size == Petition.town.least
+  expect app.page == :verdict and report.disrupted(app.patrol.timeline).size == Petition.town.least
 }
 
 test "wherever objects have been moved, the job can be finished with the least disruption" (
@@ -40,8 +40,8 @@ test "wherever objects have been moved, the job can be finished with the least d
   var app = player.after(deeds)
   solve(edit app)
   for command in [Command.report, :act] { app.obey(command) }
-  expect app.page == :verdict and model.is_job_done(:town, app.timeline.whereabouts)
-  expect model.disruption(app.timeline.whereabouts) == Petition.town.least
+  expect app.page == :verdict and model.is_job_done(:town, app.patrol.timeline.whereabouts)
+  expect model.disruption(app.patrol.timeline.whereabouts) == Petition.town.least
 }
 
 // Where the objects should be, and where they were before each move that can be undone.
@@ -86,22 +86,24 @@ test "a patrol moves the objects that the player means to, and history follows t
       :press(:undo) if can_undo_here => expected.undo()
       // What Enter does depends on the screen, and is proved of `obey`.
       :press(:act) => for object in Object.all {
-        expected.move(object, app.timeline.site_of(object))
+        expected.move(object, app.patrol.timeline.site_of(object))
       }
       :press(:yes) if is_asked_to_start_over => expected = Expected {}
       :press(_) | :visit(_) | :ask_a_lead(_) => {}
     }
 
-    expect app.timeline.whereabouts == expected.now
-    expect Thing.all.all(thing => app.timeline.stands(thing) == model.survives(thing, expected.now))
+    expect app.patrol.timeline.whereabouts == expected.now
+    expect Thing.all.all(
+      thing => app.patrol.timeline.stands(thing) == model.survives(thing, expected.now)
+    )
   }
 
   while expected.past.pop() is some(before) {
     player.undo(edit app)
-    expect app.timeline.whereabouts == before
+    expect app.patrol.timeline.whereabouts == before
   }
 
-  expect app.timeline == Timeline.new() and app.moves.is_empty()
+  expect app.patrol.timeline == Timeline.new() and app.moves.is_empty()
 }
 
 test "contraband can still be traced after its invention has vanished" {
@@ -110,7 +112,7 @@ test "contraband can still be traced after its invention has vanished" {
   player.ask(edit app, :surgery)
   player.ask(edit app, :distilling)
   player.pick_up(edit app, :flask)
-  expect not app.timeline.stands(:balloon)
+  expect not app.patrol.timeline.stands(:balloon)
   player.follow_every_lead(edit app)
   expect app.notebook.can_find(:picture_book)
 }
@@ -163,19 +165,21 @@ test "each petition can be finished with its least disruption, whatever was done
 test "each petition's town, place and era are as they were left, whatever is done in the others" (
   turns: List<(Petition, Deed)>,
 ) {
-  var app = player.starting(:ringers), left = Map.of_pairs([(Petition.town, app.patrol(:town))])
+  var app = player.starting(:ringers), left = Map.of_pairs([(Petition.town, app.patrol_of(:town))])
   for (petition, deed) in turns {
     player.take_up(edit app, petition)
     expect app.petition == petition and app.page == :orders
     if left.get(petition) is some(patrol) {
-      expect app.timeline == patrol.timeline and app.era == patrol.era and app.spot == patrol.spot
+      expect app.patrol == patrol
     } else {
-      expect app.timeline.whereabouts == model.as_found()
-      expect app.era.year == 1750 and app.spot == street.door(:yard) and app.visit is none
+      expect app.patrol.timeline.whereabouts == model.as_found()
+      expect app.patrol.era.year == 1750
+        and app.patrol.spot == street.door(:yard)
+        and app.visit is none
     }
 
     player.carry_out(edit app, deed)
-    left[petition] = Patrol { timeline: app.timeline, era: app.era, spot: app.spot }
+    left[petition] = app.patrol
   }
 }
 
@@ -211,22 +215,24 @@ test "an undo that would change the officer's own past goes back to the move's e
 ) {
   var app = player.after(deeds)
   player.carry_out(edit app, :dump(object, object.home()))
-  before = app.timeline
+  before = app.patrol.timeline
   player.pick_up(edit app, object)
   player.go_into(edit app, site)
   if not is_inside { app.obey(:back) }
   changes_the_past = Thing.all.any(
     thing => thing.year <= site.era.year
       and model.survives(thing, before.whereabouts)
-        != model.survives(thing, app.timeline.whereabouts)
+        != model.survives(thing, app.patrol.timeline.whereabouts)
   )
 
   var by_hand = copy app
   if changes_the_past { by_hand.obey(:travel(object.era)) }
-  era = by_hand.era
+  era = by_hand.patrol.era
   by_hand.obey(:undo)
   app.obey(:undo)
-  expect app.timeline == before and app.era == era and app.spot == street.door(site.place)
+  expect app.patrol.timeline == before
+    and app.patrol.era == era
+    and app.patrol.spot == street.door(site.place)
   expect (app.visit is not none) == is_inside
   expect app.visit == by_hand.visit and app.notebook == by_hand.notebook
 }
@@ -241,7 +247,7 @@ test "an undo keeps what's chosen in a workshop, unless it takes that away" {
   expect app.visit == Visit { site: chapel, chosen: :thing(:chapel) }
 
   for command in [Command.back, :step(:north), :undo] { app.obey(command) }
-  expect app.timeline == Timeline.new() and app.chosen() == Item.object(:handbell)
+  expect app.patrol.timeline == Timeline.new() and app.chosen() == Item.object(:handbell)
 }
 
 test "u does nothing on the other pages" {
@@ -272,5 +278,5 @@ test "starting a petition over forgets the moves just if it's in hand" {
   for command in [Command.start_over, :yes] { app.obey(command) }
   player.undo(edit app)
   expect app.had_nothing_to_undo == (petition is :ringers)
-  expect app.timeline.displaced() == if petition is :town { [Object.bees] } else { [] }
+  expect app.patrol.timeline.displaced() == if petition is :town { [Object.bees] } else { [] }
 }

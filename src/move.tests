@@ -22,13 +22,13 @@ fn lists(take app: App, site: Site, title: Str) -> Bool {
 }
 
 fn satchel(app: App) -> List<Object> {
-  Object.all.filter(object => app.timeline.is_carried(object))
+  Object.all.filter(object => app.patrol.timeline.is_carried(object))
 }
 
 fn expect_nothing_to_undo(edit app: App) {
-  before = app.timeline
+  before = app.patrol.timeline
   app.obey(:undo)
-  expect screen_of(app).contains("Nothing to undo") and app.timeline == before
+  expect screen_of(app).contains("Nothing to undo") and app.patrol.timeline == before
 }
 
 test "there's nothing to undo at first" {

@@ -13,8 +13,8 @@ pub fn go_outside(edit app: App) {
 pub fn go_into(edit app: App, site: Site) {
   go_outside(edit app)
   door = street.door(site.place)
-  if app.spot != door {
-    walk_to_column(edit app, nearest_lane(app.spot.x))
+  if app.patrol.spot != door {
+    walk_to_column(edit app, nearest_lane(app.patrol.spot.x))
     app.obey(:stride(:north))
     walk_to_column(edit app, nearest_lane(door.x))
     if door.y == street.low_street { app.obey(:stride(:south)) }
@@ -31,8 +31,8 @@ fn nearest_lane(x: Int) -> Int {
 }
 
 fn walk_to_column(edit app: App, x: Int) {
-  direction: Direction = if x < app.spot.x { :west } else { :east }
-  for _ in 0..(x - app.spot.x).abs() { app.obey(:step(direction)) }
+  direction: Direction = if x < app.patrol.spot.x { :west } else { :east }
+  for _ in 0..(x - app.patrol.spot.x).abs() { app.obey(:step(direction)) }
 }
 
 fn choose(edit app: App, row: Size?) {
@@ -55,7 +55,7 @@ pub fn ask(edit app: App, thing: Thing) {
 }
 
 pub fn pick_up(edit app: App, object: Object) {
-  site = app.timeline.site_of(object) else panic("it's in the satchel")
+  site = app.patrol.timeline.site_of(object) else panic("it's in the satchel")
   go_into(edit app, site)
   choose(edit app, app.items_at(site).find(Item.object(object)))
 }
@@ -63,7 +63,7 @@ pub fn pick_up(edit app: App, object: Object) {
 pub fn leave(edit app: App, object: Object, site: Site) {
   go_into(edit app, site)
   app.obey(:satchel)
-  choose(edit app, app.timeline.displaced().find(object))
+  choose(edit app, app.patrol.timeline.displaced().find(object))
 }
 
 // Closes any page on which u does nothing, and presses it.
@@ -119,7 +119,7 @@ pub fn finish_with(edit app: App, loans: [Loan]) {
   for object in Object.all {
     if object.is_contraband {
       fetch(edit app, object)
-    } else if app.timeline.site_of(object) != object.home() {
+    } else if app.patrol.timeline.site_of(object) != object.home() {
       carry_out(edit app, :dump(object, object.home()))
     }
   }
@@ -181,7 +181,7 @@ pub fn fetch(edit app: App, object: Object) {
     ask(edit app, leads(app).last() else panic("the trail has gone cold"))
   }
 
-  if not app.timeline.is_carried(object) { pick_up(edit app, object) }
+  if not app.patrol.timeline.is_carried(object) { pick_up(edit app, object) }
 }
 
 pub fn leads(app: App) -> List<Thing> {

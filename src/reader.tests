@@ -49,7 +49,7 @@ pub fn says(lines: [Text], text: Str) -> Bool {
 
 // A thing's title, after the marks that README.md gives it in the model's history.
 pub fn marked(app: App, thing: Thing) -> Text {
-  mark = if not model.survives(thing, app.timeline.whereabouts) {
+  mark = if not model.survives(thing, app.patrol.timeline.whereabouts) {
     "✗"
   } else if thing.due is none {
     "✓"
@@ -83,7 +83,7 @@ pub fn thing_row(app: App, thing: Thing) -> Text {
 pub fn rows_at(app: App, site: Site) -> List<Text> {
   things = Thing.all.filter(thing => app.notebook.knows(thing) and thing.site() == site)
   objects = Object.all.filter(
-    object => app.timeline.site_of(object) == site and app.notebook.can_find(object)
+    object => app.patrol.timeline.site_of(object) == site and app.notebook.can_find(object)
   )
   things.map(thing => thing_row(app, thing)) + objects.map(object => "◆  {object.title}")
 }
@@ -104,7 +104,7 @@ pub fn expect_list(screen: Str, top: Size, rows: [Text], chosen: Size) {
 // Expects the right side to describe the thing as it is in the model's history, and to give all of
 // the answer about it, or none if it hasn't been asked about.
 pub fn expect_account(screen: Str, app: App, thing: Thing) {
-  whereabouts = app.timeline.whereabouts
+  whereabouts = app.patrol.timeline.whereabouts
   entry = chronicle.entries[Int(thing)]
   lines = detail_on(screen)
   expect lines[0].equals_no_case_ascii(thing.title)
@@ -144,7 +144,7 @@ pub fn expect_account(screen: Str, app: App, thing: Thing) {
 }
 
 fn cause_row(app: App, cause: Cause) -> Text {
-  mark = if model.remains(cause, app.timeline.whereabouts) { "✓" } else { "✗" }
+  mark = if model.remains(cause, app.patrol.timeline.whereabouts) { "✓" } else { "✗" }
   (title, site): (Str, Site) = match cause {
     :thing(thing) => (thing.title, thing.site())
     :object(object, site) =>

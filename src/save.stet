@@ -46,7 +46,7 @@ fn SavedPatrol.restore(self) -> Patrol {
 
 spec fn records(campaign: Campaign, app: App) -> Bool {
   campaign.petition == app.petition
-    and campaign.in_hand == SavedPatrol.of(app.patrol(app.petition))
+    and campaign.in_hand == SavedPatrol.of(app.patrol)
     and campaign.best == app.best
     and campaign.notes == app.notebook.notes()
     and every index in 0..Petition.all.size {
@@ -61,7 +61,7 @@ spec fn is_same_campaign(a: App, b: App) -> Bool {
   a.petition == b.petition
     and a.best == b.best
     and a.notebook == b.notebook
-    and every petition: Petition { a.patrol(petition) == b.patrol(petition) }
+    and every petition: Petition { a.patrol_of(petition) == b.patrol_of(petition) }
 }
 
 fn Campaign.of(app: App) -> Campaign {
@@ -71,7 +71,7 @@ fn Campaign.of(app: App) -> Campaign {
   for index, patrol in app.waiting { waiting[index] = patrol.map(SavedPatrol.of) }
   Campaign {
     petition: app.petition,
-    in_hand: SavedPatrol.of(app.patrol(app.petition)),
+    in_hand: SavedPatrol.of(app.patrol),
     waiting,
     best: app.best,
     notes: app.notebook.notes(),

@@ -12,8 +12,7 @@ test "a campaign comes back as it was, at its orders, in the street and with no 
   }
 
   restored = decode(encode(app))
-  expect restored.petition == app.petition
-    and restored.patrol(app.petition) == app.patrol(app.petition)
+  expect restored.petition == app.petition and restored.patrol == app.patrol
   expect restored.waiting == app.waiting
     and restored.best == app.best
     and restored.notebook == app.notebook

@@ -87,13 +87,13 @@ fn draw_header(edit frame: Frame, app: App) {
       11 + 7 * index,
       0,
       " {era.year} ",
-      if era == app.era { paint.selected } else { paint.faint },
+      if era == app.patrol.era { paint.selected } else { paint.faint },
     )
   }
 
-  seized = report.seized(app.timeline).size
+  seized = report.seized(app.patrol.timeline).size
   wishes = app.petition.wishes()
-  kept = report.kept(app.petition, app.timeline).size
+  kept = report.kept(app.petition, app.patrol.timeline).size
   frame.put_row(43, 0, [
     paint.run(
       "Seized {seized}/{report.contraband.size}  ",
@@ -103,6 +103,6 @@ fn draw_header(edit frame: Frame, app: App) {
       "Kept {kept}/{wishes.size}  ",
       if kept == wishes.size { paint.good } else { paint.bad },
     ),
-    paint.run("Disruption {report.disrupted(app.timeline).size}"),
+    paint.run("Disruption {report.disrupted(app.patrol.timeline).size}"),
   ])
 }

@@ -213,7 +213,7 @@ fn ask_any_lead(edit app: App, edit rng: random.Rng) {
   screen = page(app, 0).text()
   expect not causes_on(screen).is_empty() or notebook.causes_of(thing).is_empty()
   expect not screen.contains("Enter “")
-  expect app.timeline.whereabouts == before.timeline.whereabouts
+  expect app.patrol.timeline.whereabouts == before.patrol.timeline.whereabouts
   expect Thing.all.filter(other => app.notebook.has_asked(other))
     == Thing.all.filter(other => before.notebook.has_asked(other) or other == thing)
 
@@ -233,7 +233,7 @@ test "whatever is asked about stays chosen, in any history and in any order" (
   var app = App.new(), rng = random.new(seed)
   for (object, site) in moves {
     while not app.notebook.can_find(object) { ask_any_lead(edit app, edit rng) }
-    if not app.timeline.is_carried(object) { player.pick_up(edit app, object) }
+    if not app.patrol.timeline.is_carried(object) { player.pick_up(edit app, object) }
     player.leave(edit app, object, site)  // If that's refused, it stays in the satchel.
   }
 

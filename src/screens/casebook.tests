@@ -27,7 +27,7 @@ test "every cause has a key to follow it by" {
 test "every account fits on the screen" (petition: Petition, moves: List<(Object, Place)>) {
   var app = well_informed(petition)
   for (object, place) in moves {
-    if not app.timeline.is_carried(object) { player.pick_up(edit app, object) }
+    if not app.patrol.timeline.is_carried(object) { player.pick_up(edit app, object) }
     player.leave(edit app, object, Site { place, era: object.era })
   }
 
@@ -50,9 +50,9 @@ test "every account would fit if all its longest words were shown at once" {
   var too_long = List<Thing>()
   for entry in chronicle.entries {
     var rows = paint.wrapped(account(app, entry.thing), paint.detail_columns).size
-    rows += growth(app.timeline.stands(entry.thing), entry.look, entry.absence)
+    rows += growth(app.patrol.timeline.stands(entry.thing), entry.look, entry.absence)
     for way in entry.ways {
-      is_complete = way.is_complete(app.timeline.history, app.timeline.whereabouts)
+      is_complete = way.is_complete(app.patrol.timeline.history, app.patrol.timeline.whereabouts)
       rows += growth(is_complete, "“{way.story}”", "“{way.hint}”")
     }
 

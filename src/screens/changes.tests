@@ -6,7 +6,7 @@ import /src/town { Object, Petition, Site }
 
 // Expects the page to list just what the model says came or went between the two.
 fn expect_changes(before: App, after: App, heading: Str) {
-  (was, now) = (before.timeline.whereabouts, after.timeline.whereabouts)
+  (was, now) = (before.patrol.timeline.whereabouts, after.patrol.timeline.whereabouts)
   changed = Thing.all.filter(thing => model.survives(thing, was) != model.survives(thing, now))
   expect changed.all(thing => after.notebook.knows(thing))
   screen = screen_of(after)
@@ -28,7 +28,7 @@ test "taking, leaving and undoing either show all that came or went, in any hist
 ) {
   app = player.after(deeds)
   for object in Object.all {
-    if app.timeline.site_of(object) is some(site) and app.notebook.can_find(object) {
+    if app.patrol.timeline.site_of(object) is some(site) and app.notebook.can_find(object) {
       var after = copy app
       player.pick_up(edit after, object)
       verb = if object.is_contraband { "confiscate" } else { "take" }

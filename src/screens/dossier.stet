@@ -13,7 +13,7 @@ import ./paint { Paragraph, run }
 // Returns a thing's title, after a mark that says whether it stands and whether it belongs.
 pub fn label(app: App, thing: Thing) -> Paragraph {
   wish = run(if app.petition.wishes().has(thing) { "♥" } else { " " }, paint.bad)
-  if not app.timeline.stands(thing) {
+  if not app.patrol.timeline.stands(thing) {
     [run("✗", paint.bad), wish, run(" {thing.title}", paint.faint)]
   } else if thing.is_out_of_place() {
     [run("!", paint.odd), wish, run(" {thing.title}", paint.odd)]
@@ -57,7 +57,7 @@ pub fn describe_object(app: App, object: Object) -> List<Paragraph> {
     [status],
     [run(objects.look(object))],
   ]
-  site = app.timeline.site_of(object) else return lines
+  site = app.patrol.timeline.site_of(object) else return lines
   lines + known_effects(app, :object(object, site))
 }
 
@@ -72,7 +72,7 @@ pub fn known_effects(app: App, cause: Cause) -> List<Paragraph> {
 
 pub fn describe(app: App, thing: Thing) -> List<Paragraph> {
   entry = chronicle.entry(thing)
-  stands = app.timeline.stands(thing)
+  stands = app.patrol.timeline.stands(thing)
   date = if stands { "since {thing.year}" } else { "didn't happen in {thing.year}" }
   var lines: List<Paragraph> = [
     [run(paint.capitalized(thing.title), paint.strong)],
@@ -97,7 +97,7 @@ pub fn testimony(app: App, thing: Thing, has_letters: Bool = false) -> List<Para
   var lines = List<Paragraph>(), position = 0
   for index, way in chronicle.entry(thing).ways {
     lines.push([run(if index == 0 { "" } else { "or" }, paint.faint)])
-    is_complete = way.is_complete(app.timeline.history, app.timeline.whereabouts)
+    is_complete = way.is_complete(app.patrol.timeline.history, app.patrol.timeline.whereabouts)
     words = if is_complete { way.story } else { way.hint }
     if not words.is_empty() {
       lines.push([
@@ -130,7 +130,7 @@ fn cause_line(app: App, cause: Cause) -> Paragraph {
     )
   }
 
-  remains = cause.remains(app.timeline.history, app.timeline.whereabouts)
+  remains = cause.remains(app.patrol.timeline.history, app.patrol.timeline.whereabouts)
   [
     if remains { run("✓ ", paint.good) } else { run("✗ ", paint.bad) },
     run(title, if is_odd { paint.odd } else { paint.plain }),

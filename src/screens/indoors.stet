@@ -12,7 +12,12 @@ pub fn draw(edit frame: Frame, app: App, visit: Visit, beat: Int) {
 
   site = visit.site
   keeper = people.keeper(site)
-  Scene { timeline: app.timeline, era: site.era, beat }.draw_place(edit frame, site.place, 7, 1)
+  Scene { timeline: app.patrol.timeline, era: site.era, beat }.draw_place(
+    edit frame,
+    site.place,
+    7,
+    1,
+  )
   paint.centered(edit frame, 14, 8, "{site.place.title}, {site.era.year}", paint.strong)
   paint.centered(edit frame, 14, 9, keeper, paint.faint)
 
@@ -41,7 +46,7 @@ fn interview(app: App, thing: Thing) -> List<Paragraph> {
     return dossier.describe(app, thing) + dossier.testimony(app, thing)
   }
 
-  question = if not app.timeline.stands(thing) {
+  question = if not app.patrol.timeline.stands(thing) {
     "What would it have taken?"
   } else if thing.kind is :skill | :invention {
     "Who taught you?"

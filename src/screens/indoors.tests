@@ -9,11 +9,12 @@ import /src/town { Era, Place, Site }
 fn expect_workshop(edit app: App, site: Site) {
   player.go_into(edit app, site)
   for thing in Thing.all.filter(candidate => candidate.site() == site) {
-    expect app.notebook.knows(thing) or not model.survives(thing, app.timeline.whereabouts)
+    expect app.notebook.knows(thing) or not model.survives(thing, app.patrol.timeline.whereabouts)
   }
 
   if site.place is :crossing {
-    has_bridge = site.era is not :medieval and model.survives(:bridge, app.timeline.whereabouts)
+    has_bridge =
+      site.era is not :medieval and model.survives(:bridge, app.patrol.timeline.whereabouts)
     expect screen_of(app).contains("════") == has_bridge
   }
 

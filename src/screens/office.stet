@@ -80,7 +80,7 @@ pub fn draw_report(edit frame: Frame, app: App) {
   frame.put(53, 1, "{petitioners.ask(app.petition)} {aim}", paint.strong)
   for row, wish in app.petition.wishes() { frame.put_row(53, 2 + row, dossier.label(app, wish)) }
 
-  disrupted = report.disrupted(app.timeline)
+  disrupted = report.disrupted(app.patrol.timeline)
   frame.put_row(1, disruption_top - 1, [
     run("Disruption {disrupted.size}", paint.strong),
     run(
@@ -89,7 +89,7 @@ pub fn draw_report(edit frame: Frame, app: App) {
     ),
   ])
   changes.draw_by_era(edit frame, app, disruption_top, disrupted)
-  if report.is_acceptable(app.petition, app.timeline) {
+  if report.is_acceptable(app.petition, app.patrol.timeline) {
     paint.key_help(edit frame, [("Enter", "file the report"), ("Esc", "close")])
   } else {
     verb = if is_all_to_keep { "keep" } else { "grant" }
@@ -100,7 +100,7 @@ pub fn draw_report(edit frame: Frame, app: App) {
 }
 
 fn contraband_line(app: App, object: Object) -> Paragraph {
-  if app.timeline.is_carried(object) {
+  if app.patrol.timeline.is_carried(object) {
     [run("✓ ", paint.good), run("{object.title}, seized")]
   } else if app.notebook.can_find(object) {
     [
@@ -113,15 +113,15 @@ fn contraband_line(app: App, object: Object) -> Paragraph {
 }
 
 pub fn draw_verdict(edit frame: Frame, app: App) {
-  disrupted = report.disrupted(app.timeline)
+  disrupted = report.disrupted(app.patrol.timeline)
   rank = report.rank(app.petition, disrupted.size)
   border = "═".repeat(rank.title.size + 4)
   for row, line in ["╔{border}╗", "║  {rank.title.upper_ascii()}  ║", "╚{border}╝"] {
     paint.centered(edit frame, paint.columns / 2, 2 + row, line, paint.good)
   }
 
-  lost = disrupted.filter(thing => not app.timeline.stands(thing))
-  gained = disrupted.filter(thing => app.timeline.stands(thing))
+  lost = disrupted.filter(thing => not app.patrol.timeline.stands(thing))
+  gained = disrupted.filter(thing => app.patrol.timeline.stands(thing))
   paint.paragraphs(edit frame, margin, 6, text_columns, [
     [
       run("It is 1750 in Oversoon, and for once it looks it. "),

@@ -5,7 +5,7 @@ import /src/reader { columns_of, expect_by_era, in_words, marked, says, screen_o
 import /src/town { Thing }
 
 fn expect_report(app: App) {
-  whereabouts = app.timeline.whereabouts
+  whereabouts = app.patrol.timeline.whereabouts
   screen = screen_of(app)
   lines = screen.lines()
   smuggled = Object.all.filter(object => object.is_contraband)
@@ -60,7 +60,7 @@ test "the report would fit if every honest thing after 1420 were disrupted" {
 }
 
 fn expect_verdict(app: App) {
-  whereabouts = app.timeline.whereabouts
+  whereabouts = app.patrol.timeline.whereabouts
   (lost, gained) = (model.lost(whereabouts), model.gained(whereabouts))
   disruption = lost.size + gained.size
   least = model.least(app.petition)

@@ -12,21 +12,21 @@ import ./scene { Scene }
 const caption_items = 6
 
 pub fn draw(edit frame: Frame, app: App, beat: Int) {
-  Scene { timeline: app.timeline, era: app.era, beat }.draw(edit frame)
+  Scene { timeline: app.patrol.timeline, era: app.patrol.era, beat }.draw(edit frame)
   for place in Place.all {
     (middle, row) = scene.position(street.door(place))
-    style = if app.spot.place() == place { paint.selected } else { paint.plain }
+    style = if app.patrol.spot.place() == place { paint.selected } else { paint.plain }
     paint.centered(edit frame, middle, row - 1, " {place.title} ", style)
     draw_lead(
       edit frame,
       app,
-      Site { place, era: app.era },
+      Site { place, era: app.patrol.era },
       middle + (place.title.size + 3) / 2,
       row - 1,
     )
   }
 
-  (column, row) = scene.position(app.spot)
+  (column, row) = scene.position(app.patrol.spot)
   frame.put(column - 1, row, " @ ", Style { ..paint.key, reverse: true })
   draw_caption(edit frame, app)
   paint.key_help(
@@ -55,7 +55,7 @@ fn draw_lead(edit frame: Frame, app: App, site: Site, column: Int, row: Int) {
 
 // Says where the officer is, and what the notebook has on that place.
 fn draw_caption(edit frame: Frame, app: App) {
-  site = app.site() else return frame.put(1, 18, "A lane, in {app.era.year}.", paint.faint)
+  site = app.site() else return frame.put(1, 18, "A lane, in {app.patrol.era.year}.", paint.faint)
   frame.put_row(1, 18, [
     run("{site.place.title}, {site.era.year}", paint.strong),
     run(" · {people.keeper(site)}", paint.faint),

@@ -43,7 +43,7 @@ test "a place is marked just if it has traced contraband, or something to ask ab
       site = Site { place, era }
       has_contraband = Object.all.any(
         object => object.is_contraband
-          and app.timeline.site_of(object) == site
+          and app.patrol.timeline.site_of(object) == site
           and app.notebook.can_find(object)
       )
       has_lead = player.leads(app).any(thing => thing.site() == site)

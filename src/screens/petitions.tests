@@ -80,7 +80,7 @@ test "The Town's best answer doesn't do for the Innkeepers, and trying it leaves
   player.ask(edit app, :spire)
   expect screen_of(app).contains("✓  the spire")
   player.take_up(edit app, :town)
-  expect app.timeline.site_of(:handbell) == Site { place: :mill, era: :medieval }
+  expect app.patrol.timeline.site_of(:handbell) == Site { place: :mill, era: :medieval }
 }
 
 // Case 3's second report, which has the block and the bees in place of the sapling.
@@ -117,7 +117,7 @@ test "x asks, and then starts the petition over and keeps its best report and th
   for command in [Command.start_over, :yes] { app.obey(command) }
   expect has_counts(app, "Seized 0/4  Kept 5/5  Disruption 0")
   expect screen_of(app).contains("Best 10, Nothing to Declare")
-  expect app.notebook == before.notebook and app.patrol(:town) == before.patrol(:town)
+  expect app.notebook == before.notebook and app.patrol_of(:town) == before.patrol_of(:town)
   app.obey(:back)
   expect screen_of(app).lines()[18].starts_with(" Wheelyard, 1750")
 }
@@ -128,7 +128,7 @@ test "starting The Town over from another petition leaves that one in hand, and 
   player.choose_petition(edit app, :town)
   before = app
   for command in [Command.start_over, :yes] { app.obey(command) }
-  expect rows(app) == rows(before) and app.patrol(:chandlers) == before.patrol(:chandlers)
+  expect rows(app) == rows(before) and app.patrol_of(:chandlers) == before.patrol_of(:chandlers)
   app.obey(:act)
-  expect app.petition is :town and app.timeline.whereabouts == model.as_found()
+  expect app.petition is :town and app.patrol.timeline.whereabouts == model.as_found()
 }

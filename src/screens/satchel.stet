@@ -7,9 +7,9 @@ import ./dossier
 import ./paint { Paragraph, run }
 
 pub fn draw(edit frame: Frame, app: App, row: Size) {
-  objects = app.timeline.displaced()
+  objects = app.patrol.timeline.displaced()
   frame.put(2, 2, "Your satchel", paint.strong)
-  labels = objects.map(object => if app.timeline.is_carried(object) {
+  labels = objects.map(object => if app.patrol.timeline.is_carried(object) {
     dossier.object_label(object)
   } else {
     [run("→  {object.title}", paint.faint)]
@@ -29,9 +29,9 @@ pub fn draw(edit frame: Frame, app: App, row: Size) {
 
 // Says what Enter will do with this object, or why it won't.
 fn offer(app: App, object: Object) -> List<Paragraph> {
-  if app.timeline.site_of(object) is some(site) { return remark("You left it at {site}.") }
+  if app.patrol.timeline.site_of(object) is some(site) { return remark("You left it at {site}.") }
   visit = app.visit else return remark("Step into a workshop to leave it there.")
-  if app.timeline.refusal_to_leave(object, visit.site) is some(refusal) {
+  if app.patrol.timeline.refusal_to_leave(object, visit.site) is some(refusal) {
     return remark(excuse(refusal))
   }
 

@@ -4,7 +4,7 @@ import /src/town { Site }
 
 // What NOTES.md has the satchel say of an object, to an officer who's here or else in the street.
 fn expected_offer(app: App, object: Object, workshop: Site?) -> Text {
-  if app.timeline.site_of(object) is some(site) { return "You left it at {site}." }
+  if app.patrol.timeline.site_of(object) is some(site) { return "You left it at {site}." }
   here = workshop else return "Step into a workshop"
   if here == object.home() { return "Enter Put it back" }
   if object.is_contraband { return "Evidence can only be put back" }
@@ -24,9 +24,9 @@ test "the satchel lists what has been moved, and Enter does what it offers" (
   if workshop is some(site) { player.go_into(edit app, site) }
   app.obey(:satchel)
 
-  objects = Object.all.filter(object => app.timeline.site_of(object) != object.home())
+  objects = Object.all.filter(object => app.patrol.timeline.site_of(object) != object.home())
   rows = objects.map(
-    object => "{if app.timeline.is_carried(object) { "◆" } else { "→" }}  {object.title}"
+    object => "{if app.patrol.timeline.is_carried(object) { "◆" } else { "→" }}  {object.title}"
   )
   expect screen_of(app).contains("A sandwich") == objects.is_empty()
   for row, object in objects {
@@ -39,7 +39,7 @@ test "the satchel lists what has been moved, and Enter does what it offers" (
     var pressed = copy app
     pressed.obey(:act)
     if offer.starts_with("Enter") {
-      expect pressed.timeline.site_of(object) == workshop
+      expect pressed.patrol.timeline.site_of(object) == workshop
     } else {
       expect pressed == app
     }
