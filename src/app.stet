@@ -1,7 +1,7 @@
 // The state of a game, and what each of the player's commands does to it.
 import ./flaw { Flaw }
 import ./history { Whereabouts }
-import ./move { Move, before_it, could_be_latest, lead_to, past }
+import ./move { Move, lead_to, past }
 import ./notebook { Notebook, forgets_nothing, is_in_sight }
 import ./patrol { Patrol }
 import ./report
@@ -76,7 +76,6 @@ pub type App {
   pub readonly is_saved: Bool = true,  // false from when a save fails until one succeeds
   pub readonly has_quit: Bool = false,
 }
-  claim @patrol.spot.is_walkable()
   // A visit is to the workshop that the officer is standing at, in the era that's shown.
   claim if @visit is some(visit) {
     @patrol.spot.place() == visit.site.place and @patrol.era == visit.site.era
@@ -570,7 +569,7 @@ fn App.obey_indoors(edit self, command: Command, visit: Visit) {
     :travel(era) => @travel(era)
     :act => match visit.chosen {
       some(:thing(thing)) => @notebook.ask_about(thing)
-      some(:object(object)) => @pick_up(object, visit.site)
+      some(:object(object)) => @make_move(Move { object, site: visit.site, is_take: true })
       none => {}
     }
     :back => @visit = none
@@ -636,7 +635,7 @@ fn App.obey_in_satchel(edit self, command: Command, row: Size) {
   match command {
     :step(direction) => @page = :satchel(next_row(row, direction, objects.size))
     :act => if objects.get(row) is some(object) and @visit is some(visit) {
-      @leave(object, visit.site)
+      @make_move(Move { object, site: visit.site, is_take: false })
     }
     else => {}
   }
@@ -666,23 +665,14 @@ fn App.thing_in_view(self) -> Thing {
   if @chosen() is some(:thing(thing)) { thing } else { :bicycles }
 }
 
-fn App.leave(edit self, object: Object, site: Site) {
-  proved require @site() == site
+fn App.make_move(edit self, move: Move) {
+  proved require @site() == move.site and is_in_sight(move.object, @notebook)
 
-  var changed = copy @patrol.timeline
-  changed.leave(object, site) catch _ { return }  // The satchel's page already shows the reason.
-  @notebook.note_left(object, site)
-  move = Move { object, site, is_take: false }
-  @change_history(Ripple { move, things: changed.differences(@patrol.timeline) }, changed)
-}
-
-fn App.pick_up(edit self, object: Object, site: Site) {
-  proved require @site() == site and is_listed(:object(object), site, @patrol.timeline, @notebook)
-
-  var changed = copy @patrol.timeline
-  changed.pick_up(object, site) catch _ { panic("only objects that are here are listed") }
-  move = Move { object, site, is_take: true }
-  @change_history(Ripple { move, things: changed.differences(@patrol.timeline) }, changed)
+  // Only a leave can be refused, and the satchel's page already shows the reason.
+  changed = move.made(@patrol.timeline) catch _ { return }
+  if not move.is_take { @notebook.note_left(move.object, move.site) }
+  ripple = Ripple { move, things: changed.differences(@patrol.timeline) }
+  @change_history(changed, @moves + [move], ripple)
 }
 
 fn App.undo(edit self) {
@@ -697,22 +687,24 @@ fn App.undo(edit self) {
   // Nothing may change in the year that the officer is standing in, or before it.
   has_traveled = things.any(thing => thing.year <= @patrol.era.year)
   if has_traveled { @travel(move.site.era) }
-  @change_history(Ripple { move, things, is_undo: true, has_traveled }, changed)
+  ripple = Ripple { move, things, is_undo: true, has_traveled }
+  @change_history(changed, @moves[..@moves.size - 1], ripple)
 }
 
-// Takes up the timeline in which an object has been moved, and shows what that changed.
-fn App.change_history(edit self, take ripple: Ripple, take changed: Timeline) {
-  proved require if ripple.is_undo {
-    @moves.last() == ripple.move
-      and changed.whereabouts == before_it(ripple.move, @patrol.timeline.whereabouts)
-  } else {
-    could_be_latest(ripple.move, changed.whereabouts)
-      and before_it(ripple.move, changed.whereabouts) == @patrol.timeline.whereabouts
-      and is_in_sight(ripple.move.object, @notebook)
+// Takes up a timeline, along with the moves that lead to it, and shows what that changed.
+fn App.change_history(
+  edit self,
+  take timeline: Timeline,
+  take moves: List<Move>,
+  take ripple: Ripple,
+) {
+  proved require lead_to(moves, timeline.whereabouts)
+  proved require every move in moves { is_in_sight(move.object, @notebook) }
+  proved require every object: Object {
+    if timeline.is_carried(object) { is_in_sight(object, @notebook) }
   }
 
-  if ripple.is_undo { _ = @moves.pop() } else { @moves.push(ripple.move) }
-  @patrol.timeline = changed
+  (@patrol.timeline, @moves) = (timeline, moves)
   @notebook.note(ripple.things)
   @page = :ripple(ripple)
   if @visit is some(visit) {
