@@ -8,6 +8,7 @@ import ./report
 import ./street { Direction }
 import ./timeline { Timeline, is_same_through, may_be_left, putting_back_restores }
 import ./town { Era, Object, Petition, Site, Thing }
+import ./workshop { Item, Visit, has_fair_choice }
 
 pub type Command =
   | step(Direction)
@@ -25,13 +26,6 @@ pub type Command =
   | start_over
   | yes
   | quit
-
-// The officer is inside a workshop, and has chosen an item of its list, unless that's empty. An
-// answer can add to the list anywhere, so an item's row may change while it's chosen.
-pub data Visit { site: Site, chosen: Item? }
-
-// One row of that list.
-pub type Item = thing(Thing) | object(Object)
 
 // A move has been made or undone, and these things have come or gone because of it. `has_traveled`
 // is whether the officer had to go back to the move's era to undo it.
@@ -105,20 +99,6 @@ pub type App {
       @waiting[Int(petition)] is none and @best[Int(petition)] is none
     }
   }
-
-spec fn is_listed(item: Item, site: Site, timeline: Timeline, notebook: Notebook) -> Bool {
-  match item {
-    :thing(thing) => notebook.knows(thing) and thing.site() == site
-    :object(object) => timeline.site_of(object) == site and is_in_sight(object, notebook)
-  }
-}
-
-spec fn has_fair_choice(visit: Visit, timeline: Timeline, notebook: Notebook) -> Bool {
-  match visit.chosen {
-    some(item) => is_listed(item, visit.site, timeline, notebook)
-    none => every item: Item { not is_listed(item, visit.site, timeline, notebook) }
-  }
-}
 
 spec fn can_be_open(
   page: Page,
@@ -227,40 +207,8 @@ pub fn App.note_save(edit self, has_succeeded: Bool) { @is_saved = has_succeeded
 
 pub fn App.site(self) -> Site? { Site { place: try @patrol.spot.place(), era: @patrol.era } }
 
-pub fn App.items_at(self, site: Site) -> List<Item> { items(site, @patrol.timeline, @notebook) }
-
-// Returns what the officer can see at a site, or knows of there.
-fn items(site: Site, timeline: Timeline, notebook: Notebook) -> List<Item> {
-  claim never panics
-  claim every item: Item {
-    result.has(item) == is_listed(item, site, timeline, notebook)
-  }
-
-  things = notebook.things_at(site).map(thing => Item.thing(thing))
-  here = Object.all.filter(object => timeline.site_of(object) == site and notebook.can_find(object))
-  objects = here.map(object => Item.object(object))
-  prove every object: Object {
-    here.has(object) == is_listed(:object(object), site, timeline, notebook)
-  }
-
-  prove every object: Object { objects.has(:object(object)) == here.has(object) }
-  prove every item: Item {
-    things.has(item) == (item is :thing(_) and is_listed(item, site, timeline, notebook))
-  }
-
-  things + objects
-}
-
-// Chooses `keeping` if it's in the list, or else the top of the list.
-fn Visit.new(site: Site, timeline: Timeline, notebook: Notebook, keeping: Item? = none) -> Visit {
-  claim result.site == site and has_fair_choice(result, timeline, notebook)
-  claim if keeping is some(item) and is_listed(item, site, timeline, notebook) {
-    result.chosen == item
-  }
-
-  listed = items(site, timeline, notebook)
-  if keeping is some(item) and listed.has(item) { return Visit { site, chosen: item } }
-  Visit { site, chosen: listed.first() }
+pub fn App.items_at(self, site: Site) -> List<Item> {
+  workshop.items(site, @patrol.timeline, @notebook)
 }
 
 // Returns the chosen item's row in the workshop's list.

@@ -1,8 +1,9 @@
 // A player for tests, who does everything by the game's own commands.
-import ./app { App, Command, Item, Page }
+import ./app { App, Command, Page }
 import ./model
 import ./street { Direction }
 import ./town { Era, Object, Petition, Place, Site, Thing }
+import ./workshop { Item }
 
 // The longest way back is from a question to the list of petitions, a workshop and the street.
 pub fn go_outside(edit app: App) {

@@ -1,10 +1,11 @@
 // A Session runs the view with no terminal.
 import random
-import ./app { Command, Item }
+import ./app { Command }
 import ./notebook
 import ./player { Deed }
 import ./reader { detail_on, list_on, officer_on, says }
 import ./town { Object, Petition, Site, Thing }
+import ./workshop { Item }
 
 // Types the keys, and returns the text on the screen afterward.
 fn type_into(edit session: ui.Session, edit app: App, typed: Str) -> Text {

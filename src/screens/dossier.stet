@@ -1,6 +1,6 @@
 // The account of one thing or object: how it looks, what people say of it, and its causes.
 import extra/tui { Run, Style }
-import /src/app { App, Item }
+import /src/app { App }
 import /src/history { Cause }
 import /src/notebook
 import /src/report
@@ -8,6 +8,7 @@ import /src/story { chronicle }
 import /src/story/objects
 import /src/story/petitioners
 import /src/town { Object, Site, Thing }
+import /src/workshop { Item }
 import ./paint { Paragraph, run }
 
 // Returns a thing's title, after a mark that says whether it stands and whether it belongs.

@@ -1,8 +1,9 @@
 // The screen for a visit to a workshop: a list of what's there, and an account of one item.
 import extra/tui { Frame }
-import /src/app { App, Visit }
+import /src/app { App }
 import /src/story/people
 import /src/town { Thing }
+import /src/workshop { Visit }
 import ./dossier
 import ./paint { Paragraph, run }
 import ./scene { Scene }
