@@ -1,4 +1,6 @@
 // The state of a game, and what each of the player's commands does to it.
+part app/restore, app/vocabulary
+
 import ./flaw { Flaw }
 import ./history { Whereabouts }
 import ./move { Move, lead_to, past }
@@ -126,71 +128,6 @@ pub fn App.new() -> App {
   App { patrol: Patrol.new() }
 }
 
-// Carries on a campaign from an earlier sitting, at its orders and outside any workshop.
-pub fn App.restore(
-  petition: Petition,
-  in_hand: Patrol,
-  waiting: ByPetition<Patrol>,
-  best: ByPetition<Int>,
-  notebook: Notebook,
-) -> App {
-  claim if succeeds {
-    result.petition == petition
-      and result.patrol == in_hand
-      and result.waiting == waiting
-      and result.best == best
-      and result.notebook == notebook
-      and result.page is some(:orders)
-      and result.visit is none
-      and result.moves.is_empty()
-  }
-
-  // A campaign that has been played is never refused.
-  claim every app: App {
-    if app.petition == petition
-        and app.patrol == in_hand
-        and app.waiting == waiting
-        and app.best == best
-        and app.notebook == notebook {
-      succeeds
-    }
-  }
-
-  if waiting[Int(petition)] is not none { fail Flaw.two_patrols }
-  if not petition.wishes().all(wish => notebook.knows(wish)) { fail Flaw.forgetful_notebook }
-  if not has_traced_its_seizures(in_hand.timeline, notebook) { fail Flaw.untraced_contraband }
-  for index, other in Petition.all {
-    invariant every earlier in 0..index {
-      if waiting[earlier] is some(begun) { has_traced_its_seizures(begun.timeline, notebook) }
-    }
-
-    filed = best[index]
-    if filed is some(score) and not (other.least <= score <= Thing.all.size) {
-      fail Flaw.impossible_report
-    }
-
-    is_locked = other is not :town and best[Int(Petition.town)] is none
-    if is_locked and (other == petition or waiting[index] is not none or filed is not none) {
-      fail Flaw.locked_petition
-    }
-
-    if waiting[index] is some(begun) and not has_traced_its_seizures(begun.timeline, notebook) {
-      fail Flaw.untraced_contraband
-    }
-  }
-
-  App { petition, patrol: in_hand, waiting, best, notebook }
-}
-
-fn has_traced_its_seizures(timeline: Timeline, notebook: Notebook) -> Bool {
-  claim never panics
-  claim result == every object: Object {
-    if timeline.is_carried(object) { is_in_sight(object, notebook) }
-  }
-
-  Object.all.all(object => notebook.can_find(object) or not timeline.is_carried(object))
-}
-
 // Returns a petition's patrol as it was left, or as it will begin.
 pub fn App.patrol_of(self, petition: Petition) -> Patrol {
   if petition == @petition { return @patrol }
@@ -234,59 +171,6 @@ pub fn App.reading_row(self, reading: Reading) -> Size {
 }
 
 fn App.chosen(self) -> Item? { @visit?.chosen }
-
-// Enter, in a workshop where this object is chosen.
-spec fn takes(app: App, command: Command, object: Object) -> Bool {
-  command is :act and app.page is none and app.visit?.chosen == Item.object(object)
-}
-
-// Enter, on this object's row of the satchel, in a workshop where it may be left.
-spec fn leaves(app: App, command: Command, object: Object) -> Bool {
-  command is :act
-    and app.page is some(:satchel(row))
-    and app.patrol.timeline.displaced().get(row) == object
-    and app.patrol.timeline.site_of(object) is none
-    and app.visit is some(visit)
-    and may_be_left(object, visit.site)
-}
-
-// u, in the street, in a workshop or on the page of changes.
-spec fn asks_to_undo(app: App, command: Command) -> Bool {
-  command is :undo and app.page is none | some(:ripple(_))
-}
-
-spec fn undoes(app: App, command: Command) -> Bool {
-  asks_to_undo(app, command) and not app.moves.is_empty()
-}
-
-// Where each press of u would put the objects, with the first press last.
-spec fn way_back(app: App) -> [Whereabouts] { past(app.moves, app.patrol.timeline.whereabouts) }
-
-// Enter, on the row of a petition that's open and isn't in hand.
-spec fn takes_up(app: App, command: Command, petition: Petition) -> Bool {
-  command is :act
-    and app.page == Page.petitions(petition)
-    and petition != app.petition
-    and (petition is :town or app.best[Int(Petition.town)] is not none)
-}
-
-// y, at the question of whether to start this petition over.
-spec fn starts_over(app: App, command: Command, petition: Petition) -> Bool {
-  command is :yes and app.page == Page.starting_over(petition)
-}
-
-// Whether the command leaves the officer on the same patrol.
-spec fn carries_on(app: App, command: Command) -> Bool {
-  not starts_over(app, command, app.petition)
-    and every petition: Petition { not takes_up(app, command, petition) }
-}
-
-// Enter, on a report that's acceptable.
-spec fn files(app: App, command: Command) -> Bool {
-  command is :act
-    and app.page is some(:report)
-    and report.is_acceptable(app.petition, app.patrol.timeline)
-}
 
 pub fn App.obey(edit self, command: Command) {
   claim never panics
