@@ -7,8 +7,10 @@ import system
 // Linux takes any more than this to be a loop, and fails.
 const max_links = 40
 
-// Whether `name` is a link that ends outside `folder`, directly or through other links in there.
-pub fn leads_out(folder: Path, name: Str) -> Bool {
+// Whether a file in this folder is a link that ends outside it, directly or through other links in
+// there.
+pub fn leads_out(folder: Path, file: Path) -> Bool {
+  name = names_in(file.display()).last() else panic("a file has a name")
   if target_of(folder, [name]) is none { return false }
 
   // The folder may be behind a link itself, so a target may spell it in either way.

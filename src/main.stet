@@ -41,12 +41,15 @@ fn run_on_screen(edit sitting: Sitting) -> (ui.Ending, unix.SignalKind?) {
   })
 }
 
+// `sockets.ignore_signals` doesn't take this signal, so it's queued and never read.
+fn ignore_ctrl_z(work: fn()) { sockets.receive_signals([:tstp], _ => work()) }
+
 // Once the terminal is back, Ctrl-C and Ctrl-Z are signals again, and no signal may cut the last
 // save short. The screen catches its own, so ignoring them from before it opens leaves no gap.
 fn run_and_save(edit sitting: Sitting) -> (ui.Ending, unix.SignalKind?) {
   sockets.ignore_signals([:int, :quit, :hup, :term], () => {
     outcome = run_on_screen(edit sitting)
-    sockets.receive_signals([:tstp], _ => sitting.save())
+    ignore_ctrl_z(() => sitting.save())
     if sitting.problem is some(problem) { Log.line("declare: the patrol isn't saved: {problem}") }
     outcome
   })

@@ -18,9 +18,9 @@ fn LockHolder.hold(edit self, take lock: io.Lock) { @lock = lock }
 
 fn LockHolder.is_held(self) -> Bool { @lock is not none }
 
-// `found` is what this game last read or saved there. A save that fails may still have replaced the
-// file, so it may hold what was `attempted` since.
-pub type SaveFile { folder: Path?, found: List<u8>? = none, attempted: List<u8>? = none }
+// `last_known` is what this game last read or saved there. A save that fails may still have
+// replaced the file, so `unconfirmed` keeps what it tried to write until one succeeds.
+pub type SaveFile { folder: Path?, last_known: List<u8>? = none, unconfirmed: List<u8>? = none }
 
 // Returns none if there's nowhere to save.
 fn state_folder() -> Path? {
@@ -30,6 +30,8 @@ fn state_folder() -> Path? {
   }
 }
 
+// The name has to be written out here. A constant would count as data, and a save that's a link
+// couldn't then be written.
 fn file_in(folder: Path) -> Path { "{folder}/campaign.save" }
 
 // Returns the saved game, or a new one if there's no save. Fails if there's one that can't be used,
@@ -52,7 +54,7 @@ pub fn open() -> (SaveFile, App) {
 
   contents = found else return (SaveFile { folder }, App.new())
   app = save.decode(contents) catch flaw { fail refusal(path, flaw.message) }
-  (SaveFile { folder, found }, app)
+  (SaveFile { folder, last_known: found }, app)
 }
 
 // A path that's too long or a loop of links leads nowhere. Any other failure may hide a folder.
@@ -65,10 +67,14 @@ fn refusal(path: Path, reason: LogLine) -> Problem {
   Problem { message: "can't use the save {path.display()}: {reason}" }
 }
 
-// The folder may have been missing until now, or made afresh since it was last locked.
+// The lock is on the folder, since each save is a new file. It's taken again for every write, since
+// the folder may have been missing until now, or made afresh since it was last locked.
 fn lock_folder(folder: Path) {
   if not io.exists(folder) { io.make_folders(folder) }
+
+  // Without the slash, a folder that has just been removed would get a lock file in its place.
   lock = io.lock("{folder}/", 0s) catch e {
+    // A lock keeps out its own holder too, so "busy" is what a game gets if it has one already.
     if e.reason is :busy and Latch.is_held() { return }
     fail e
   }
@@ -78,9 +84,7 @@ fn lock_folder(folder: Path) {
 
 fn read_if_there(folder: Path) -> List<u8>? {
   path = file_in(folder)
-  if links.leads_out(folder, "campaign.save") {
-    fail refusal(path, "it's a link out of its folder")
-  }
+  if links.leads_out(folder, path) { fail refusal(path, "it's a link out of its folder") }
 
   stat = try io.stat(path)
 
@@ -96,23 +100,35 @@ pub fn SaveFile.write(edit self, contents: [u8]) {
   claim before io.update { lock_folder returned _ }
 
   folder = @folder else fail Problem { message: "neither XDG_STATE_HOME nor HOME is set" }
-  path = file_in(folder)
 
   // What was saved may have been removed or changed since, so it has to be read again.
-  if @attempted is none and @found == contents and read_if_there(folder) == contents { return }
+  if @was_saved(contents) and read_if_there(folder) == contents { return }
 
   lock_folder(folder)
-  found = read_if_there(folder)
-  changed = refusal(path, "something else has changed it")
-  if found is not none and found != @found and found != @attempted { fail changed }
+  on_disk = read_if_there(folder)
+  if not @may_replace(on_disk) { fail changed_by_another(folder) }
 
-  (@found, @attempted) = (found, copy contents)
+  (@last_known, @unconfirmed) = (on_disk, copy contents)
+  replace_unless_changed(folder, on_disk, contents)
+  (@last_known, @unconfirmed) = (copy contents, none)
+}
 
-  // Unlike a plain save, this notices a file that's put there while the disk is syncing.
-  io.update(path, wait: 0s, f: now => {
-    if now is not none and now != found { fail changed }
+fn SaveFile.was_saved(self, contents: [u8]) -> Bool {
+  @unconfirmed is none and @last_known == contents
+}
+
+fn SaveFile.may_replace(self, on_disk: List<u8>?) -> Bool {
+  on_disk is none or on_disk == @last_known or on_disk == @unconfirmed
+}
+
+// Unlike a plain save, this notices a file that's put there while the disk is syncing.
+fn replace_unless_changed(folder: Path, expected: List<u8>?, contents: [u8]) {
+  io.update(file_in(folder), wait: 0s, f: on_disk => {
+    if on_disk is not none and on_disk != expected { fail changed_by_another(folder) }
     copy contents
   })
+}
 
-  (@found, @attempted) = (copy contents, none)
+fn changed_by_another(folder: Path) -> Problem {
+  refusal(file_in(folder), "something else has changed it")
 }
