@@ -1,84 +1,19 @@
-// These tests run copies of the real main on a simulated machine, each with its own terminal.
+// These tests run copies of the real main on a simulated machine.
 import file_details
 import io
 import unix
-import extra/tui
 import server/scenarios { HostProcess, becomes_true, main_host, read_file_bytes, start_command }
-import ./main
 import ./player
 import ./reader { officer_on }
+import ./sitting/machine {
+  Exit, begin_to_end, choose_the_sketchbook, end, expect_last_line, expect_refusal,
+  expect_silent_success, expect_the_sketchbook_taken, folder, last_words, on_machine, path, press,
+  ready_to_file, remove, saved_bytes, screen, start_game, take_the_sketchbook,
+}
 import ./town { Era, Petition }
 
-const folder = "/state/nothing-to-declare"
-const path = "/state/nothing-to-declare/campaign.save"
-
-fn on_machine(scene: fn(), settings: [Str] = ["XDG_STATE_HOME=/state"]) {
-  scenarios.run(main.main, autostart: false, settings: settings, scene)
-}
-
-fn screen(game: HostProcess) -> Text {
-  var pane = tui.Pane.new(80, 24, 0)
-  _ = pane.push(game.terminal_output().bytes)
-  pane.frame(0).text()
-}
-
-// Types the keys, and waits for the screen to show the text.
-fn press(game: HostProcess, keys: Str, expected: Str) {
-  game.type_text(keys)
-  expect becomes_true(1s, () => screen(game).contains(expected))
-}
-
-fn start_game() -> HostProcess {
-  game = start_command("", has_terminal: true)
-  press(game, "", "Petition: The Town")
-  game
-}
-
-// Asks about the bicycles, and takes the sketchbook from the Chapel in 1420.
-fn take_the_sketchbook(game: HostProcess) {
-  press(game, "\r\r\r\x7f1LKH\rj\r", "You take a mason's sketchbook")
-}
-
-fn expect_the_sketchbook_taken() {
-  game = start_game()
-  press(game, "\r", "Chapel, 1420 · Odo")
-  expect screen(game).contains("Kept 4/5  Disruption 3") and not screen(game).contains("Not saved")
-  press(game, "s", "◆  a mason's sketchbook")
-  press(game, "n", "Father taught me the hubs")
-}
-
-fn stop(game: HostProcess) {
-  game.type_text("\x03")
-  expect game.wait_for_exit(1s) == 130
-}
-
-// Expects a start to end with one line that names the save and gives this reason.
-fn expect_refusal(reason: Str) {
-  before = read_file_bytes(path)
-  game = start_command("", has_terminal: true)
-  expect game.wait_for_exit(1s) == 1 and read_file_bytes(path) == before
-  output = game.terminal_output()
-  expect output.lines().size == 1 and output.contains(path) and output.contains(reason)
-}
-
-type Exit = quit | ctrl_c | hangup | term | kill
-
-fn begin_to_end(game: HostProcess, exit: Exit) {
-  match exit {
-    :quit => game.type_text("qy")
-    :ctrl_c => game.type_text("\x03")
-    :hangup => game.signal(:hup)
-    :term => game.signal(:term)
-    :kill => {
-      scenarios.wait(1s)
-      game.signal(:kill)
-    }
-  }
-}
-
-fn end(game: HostProcess, exit: Exit) {
-  begin_to_end(game, exit)
-  expect game.wait_for_exit(1s) is not none
+fn expect_told_of_the_change(game: HostProcess) {
+  expect_last_line(game, ["the patrol isn't saved", "something else has changed it"])
 }
 
 test "the next sitting carries on, however the last one ended" with scenarios {
@@ -97,7 +32,7 @@ test "the town after an undo is saved, and the moves aren't" with scenarios {
     take_the_sketchbook(first)
     press(first, "\rk\r", "You take a bronze handbell")
     first.type_text("u")
-    stop(first)
+    end(first, :ctrl_c)
 
     second = start_game()
     press(second, "\ru", "Nothing to undo")
@@ -112,7 +47,7 @@ test "the town after an undo is saved, and the moves aren't" with scenarios {
 test "the save is under XDG_STATE_HOME, or else under HOME" with scenarios {
   state = each("XDG_STATE_HOME=/state", "XDG_STATE_HOME=", "OTHER=")
   on_machine(settings: ["HOME=/home/pat", state], scene: () => {
-    stop(start_game())
+    end(start_game(), :ctrl_c)
     is_at_home =
       read_file_bytes("/home/pat/.local/state/nothing-to-declare/campaign.save") is not none
     expect is_at_home == not state.ends_with("/state")
@@ -122,8 +57,8 @@ test "the save is under XDG_STATE_HOME, or else under HOME" with scenarios {
 
 test "a save that's cut in half, empty or unreadable is refused and left alone" with scenarios {
   on_machine(() => {
-    stop(start_game())
-    whole = read_file_bytes(path) else panic("it wasn't saved")
+    end(start_game(), :ctrl_c)
+    whole = saved_bytes()
     for size in [whole.size / 2, 0] {
       scenarios.write_file(path, whole[..size])
       expect_refusal("it's damaged")
@@ -178,12 +113,12 @@ test "with nowhere to save, the game plays and says so" with scenarios {
 test "while saving fails, play goes on and the last good save remains" with scenarios {
   on_machine(() => {
     game = start_game()
-    good = read_file_bytes(path)
+    good = saved_bytes()
     main_host().edit_disk(disk => disk.free_bytes = 0)
     take_the_sketchbook(game)
     press(game, "", "Not saved")
     expect scenarios.consistently(2s, () => screen(game).contains("Not saved"))
-    expect good is not none and read_file_bytes(path) == good
+    expect saved_bytes() == good
 
     main_host().edit_disk(disk => disk.free_bytes = 1 << 20)
     expect becomes_true(1s, () => not screen(game).contains("Not saved"))
@@ -191,14 +126,6 @@ test "while saving fails, play goes on and the last good save remains" with scen
     expect game.wait_for_exit(1s) is not none
     expect_the_sketchbook_taken()
   })
-}
-
-// The Town's best report is 9, and the patrol in hand would file 7.
-fn ready_to_file() -> App {
-  var app = App.new()
-  player.finish_with(edit app, player.best_loans(:innkeepers))
-  player.lend(edit app, [(:handbell, :chapel, :medieval), (:grease, :mill, :medieval)])
-  app
 }
 
 test "q straight after filing knows whether the report was saved" with scenarios {
@@ -209,7 +136,7 @@ test "q straight after filing knows whether the report was saved" with scenarios
     if is_full { main_host().edit_disk(disk => disk.free_bytes = 0) }
     game.type_text("r\rq")
     if is_full { press(game, "", "It isn't saved.") } else { expect game.wait_for_exit(1s) == 0 }
-    saved = save.decode(read_file_bytes(path) else panic("it's gone"))
+    saved = save.decode(saved_bytes())
     expect saved.best_filed(:town) == if is_full { 9 } else { 7 }
   })
 }
@@ -223,7 +150,7 @@ test "a folder that can't be made at first is used, and locked, once it can be" 
     scenarios.remove_file("/state")
     expect becomes_true(1s, () => not screen(game).contains("Not saved"))
     expect_refusal("another copy")
-    stop(game)
+    end(game, :ctrl_c)
     expect_the_sketchbook_taken()
   })
 }
@@ -237,36 +164,10 @@ test "a save that turns up after the start isn't saved over" with scenarios {
     scenarios.write_file(path, other)
     take_the_sketchbook(game)
     expect scenarios.consistently(2s, () => screen(game).contains("Not saved"))
-    stop(game)
-    expect read_file_bytes(path) == other
-    expect game.terminal_output().contains("something else has changed it")
+    end(game, :ctrl_c)
+    expect saved_bytes() == other
+    expect_told_of_the_change(game)
   })
-}
-
-// Like rm -r, this fails if the game saves into a folder that it has just emptied, so it's tried
-// again.
-fn remove(gone: Path) {
-  main_host().run_function(() => {
-    loop {
-      io.remove_tree(gone) catch io.Error { reason: :not_empty, .. } { continue }
-      break
-    }
-  })
-}
-
-fn saved_bytes() -> List<u8> { read_file_bytes(path) else panic("there's no save") }
-
-// Returns the lines that a game left on the terminal when it ended.
-fn last_words(game: HostProcess) -> List<Text> {
-  var pane = tui.Pane.new(500, 24, 0)
-  _ = pane.push(game.terminal_output().bytes)
-  pane.frame(0).text().lines().filter(line => not line.is_blank()).map(line => "{line}")
-}
-
-// Expects the game to end with one line, which says that the patrol isn't saved for this reason.
-fn expect_unsaved_end(game: HostProcess, code: Int, reason: Str) {
-  expect game.wait_for_exit(1s) == code
-  expect last_words(game) is [line] and line.contains("isn't saved") and line.contains(reason)
 }
 
 test "a save or a folder that's removed is written again, with no more play" with scenarios {
@@ -297,7 +198,8 @@ test "q says that a save that's been cut or replaced isn't the patrol's" with sc
     scenarios.wait(2s)
     press(game, "q", "It isn't saved.")
     game.type_text("y")
-    expect_unsaved_end(game, 0, "something else has changed it")
+    expect game.wait_for_exit(1s) == 0
+    expect_told_of_the_change(game)
     expect saved_bytes() == other
   })
 }
@@ -312,10 +214,11 @@ test "y notices a save that was removed or cut while the question was showing" w
     if is_cut { scenarios.write_file(path, cut) } else { scenarios.remove_file(path) }
     game.type_text("y")
     if is_cut {
-      expect_unsaved_end(game, 0, "something else has changed it")
+      expect game.wait_for_exit(1s) == 0
+      expect_told_of_the_change(game)
       expect saved_bytes() == cut
     } else {
-      expect game.wait_for_exit(1s) == 0 and last_words(game).is_empty()
+      expect_silent_success(game)
       expect_the_sketchbook_taken()
     }
   })
@@ -334,7 +237,7 @@ test "q on the verdict saves again if the folder is gone, and asks if the save i
     if is_cut { return press(game, "q", "It isn't saved.") }
 
     game.type_text("q")
-    expect game.wait_for_exit(1s) == 0 and last_words(game).is_empty()
+    expect_silent_success(game)
     press(start_game(), "p", "Best 7")
     saved = save.decode(saved_bytes())
     expect Petition.all.all(petition => saved.is_open(petition))
@@ -383,8 +286,7 @@ test "a sitting ends with the patrol saved, unless something else's file is ther
     end(game, exit)
     if intruder is some(contents) {
       expect saved_bytes() == contents
-      expect exit is :kill
-        or last_words(game) is [line] and line.contains("something else has changed it")
+      if exit is not :kill { expect_told_of_the_change(game) }
     } else {
       expect exit is :kill or last_words(game).is_empty()
       next = start_game()
@@ -410,11 +312,7 @@ test "a save behind a folder that can't be entered is refused, and carries on la
       end(first, :quit)
 
       set_mode(above, if is_at_home { 0o600 } else { 0o000 })
-      second = start_command("", has_terminal: true)
-      expect second.wait_for_exit(1s) == 1
-        and last_words(second) is [line]
-        and line.contains("{above.display()}/nothing-to-declare/campaign.save")
-        and line.contains("access is denied")
+      expect_refusal("access is denied", "{above.display()}/nothing-to-declare/campaign.save")
 
       set_mode(above, 0o755)
       expect_the_sketchbook_taken()
@@ -444,7 +342,7 @@ test "whatever key gives the terminal back, the move before it is saved by then"
   key = each(0..128)
   on_machine(() => {
     game = start_game()
-    press(game, "\r\r\r\x7f1LKH\rj", "Take it")
+    choose_the_sketchbook(game)
     game.type_bytes(concat(["\r", [u8(key)]]))
     scenarios.wait(100ms)
     has_left = last_words(game).is_empty()
@@ -479,7 +377,7 @@ test "on a slow disk, a second Ctrl-C doesn't lose the last move" with scenarios
   phase = Duration.from_ms(each(0..5) * 50)
   on_machine(() => {
     game = start_game()
-    press(game, "\r\r\r\x7f1LKH\rj", "Take it")
+    choose_the_sketchbook(game)
     scenarios.set_disk_fault(:slow(200ms))
     scenarios.wait(phase)
     game.type_text("\r")
@@ -499,7 +397,7 @@ test "however an ending is interrupted, the last move is saved or the game says 
   (pause, is_full) = (each(1ms, 100ms, 300ms), each(false, true))
   on_machine(() => {
     game = start_game()
-    press(game, "\r\r\r\x7f1LKH\rj", "Take it")
+    choose_the_sketchbook(game)
     scenarios.set_disk_fault(if is_full { :full } else { :slow(200ms) })
     game.type_text("\r")
     scenarios.wait(10ms)
@@ -511,7 +409,7 @@ test "however an ending is interrupted, the last move is saved or the game says 
 
     expect game.wait_for_exit(2s) is not none
     if is_full {
-      expect last_words(game) is [line] and line.contains("isn't saved")
+      expect_last_line(game, ["isn't saved"])
     } else {
       expect last_words(game).is_empty()
       expect_the_sketchbook_taken()
@@ -523,7 +421,7 @@ test "a backup that's restored while the game is saving isn't saved over" with s
   was_removed = each(false, true)
   on_machine(() => {
     game = start_game()
-    press(game, "\r\r\r\x7f1LKH\rj", "Take it")
+    choose_the_sketchbook(game)
     scenarios.set_disk_fault(:slow(200ms))
     if was_removed { scenarios.remove_file(path) }
     game.type_text("\rq")
@@ -576,7 +474,7 @@ test "a save that was cut and is put back is used again, with the play since" wi
     expect becomes_true(1s, () => not screen(game).contains("Not saved"))
     press(game, "q", "The patrol is saved.")
     game.type_text("y")
-    expect game.wait_for_exit(1s) == 0 and last_words(game).is_empty()
+    expect_silent_success(game)
     expect screen(start_game()).contains("Kept 5/5  Disruption 0")
   })
 }
