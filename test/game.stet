@@ -4,6 +4,7 @@ import net
 import settings
 import tasks
 import extra/tui
+import ./routes
 
 // `screen` is a terminal emulator, on which the program's output is played.
 pub type Game { child: exec.Child, terminal: net.ConnId, screen: tui.Pane }
@@ -46,16 +47,7 @@ fn Game.run(command: exec.Command, state: Path?) -> Game {
   Game { child, terminal, screen: tui.Pane.new(80, 24, 0) }
 }
 
-// Expects the game to end with this code, and to leave just this line on the terminal.
-pub fn Game.check_last_line(edit self, code: Int, line: Str) {
-  if @wait_for_end() != exec.StopResult.exited(code) { panic("it didn't exit with {code}") }
-
-  // The terminal has wrapped the line, at spaces or not.
-  shown = @text().replace("\n", "").replace(" ", "")
-  if shown != line.replace(" ", "") { panic("it said {@text()}") }
-}
-
-pub fn Game.text(self) -> Text { @screen.frame(0).text() }
+fn Game.text(self) -> Text { @screen.frame(0).text() }
 
 // Types the keys, and waits for the screen to show `expected`.
 pub fn Game.press(edit self, keys: Str, expected: Str = "") {
@@ -68,9 +60,40 @@ pub fn Game.press(edit self, keys: Str, expected: Str = "") {
   }
 }
 
-// Asks about the bicycles, and takes the sketchbook from the Chapel in 1420.
+// Leaves the sketchbook one Enter away.
+pub fn Game.choose_the_sketchbook(edit self) {
+  @press(routes.to_the_sketchbook_after_asking, "Take it")
+}
+
 pub fn Game.take_the_sketchbook(edit self) {
-  @press("\r\r\r\x7f1LKH\rj\r", "You take a mason's sketchbook")
+  @press(routes.to_the_sketchbook_after_asking + "\r", "You take a mason's sketchbook")
+}
+
+// The keys that quit depend on the page, and on whether the patrol is saved.
+pub type Exit = quit(keys: Text) | ctrl_c | closed_terminal | kill
+
+// Ends the game, and waits until it has gone.
+pub fn Game.end(edit self, exit: Exit) {
+  match exit {
+    :quit(keys) => {
+      @press(keys)
+      @check_exit_code(0)
+    }
+    :ctrl_c => {
+      @press("\x03")
+      @check_exit_code(130)
+    }
+    :closed_terminal => {
+      _ = @terminal.into_owner()
+      if tasks.limit_waits(10s, () => exec.wait_for_end(@child)) is :timed_out {
+        panic("it didn't end")
+      }
+    }
+    :kill => {
+      _ = tasks.sleep(2s)  // A kill may lose the last second.
+      _ = exec.stop(@child, :kill, 0s)
+    }
+  }
 }
 
 pub fn Game.wait_for_end(edit self) -> exec.StopResult {
@@ -79,11 +102,29 @@ pub fn Game.wait_for_end(edit self) -> exec.StopResult {
   exec.wait_for_end(@child)
 }
 
-pub fn Game.kill(edit self) { _ = exec.stop(@child, :kill, 0s) }
+pub fn Game.check_exit_code(edit self, code: Int) {
+  if @wait_for_end() != exec.StopResult.exited(code) { panic("it didn't exit with {code}") }
+}
 
-pub fn Game.close_terminal(edit self) {
-  _ = @terminal.into_owner()
-  if tasks.limit_waits(10s, () => exec.wait_for_end(@child)) is :timed_out {
-    panic("it didn't end")
-  }
+// Expects a game that has ended to have left just this line on the terminal.
+pub fn Game.check_last_line(self, line: Str) {
+  // The terminal has wrapped the line, at spaces or not.
+  shown = @text().replace("\n", "").replace(" ", "")
+  if shown != line.replace(" ", "") { panic("it said {@text()}") }
+}
+
+pub fn Game.check_said_nothing(self) {
+  if not @text().is_blank() { panic("it said {@text()}") }
+}
+
+// What the game says of a save that it won't use.
+pub fn complaint(state: Path, reason: Str) -> Text {
+  "can't use the save \"{save_in(state).display()}\": {reason}"
+}
+
+// Expects a start to be refused for this reason.
+pub fn check_refusal(state: Path, reason: Str) {
+  var game = Game.start(state)
+  game.check_exit_code(1)
+  game.check_last_line("declare: {complaint(state, reason)}")
 }

@@ -3,11 +3,9 @@
 import exec
 import file_details
 import io
-import ./game { Game, save_in }
+import ./game { Game, check_refusal, complaint, save_in }
 
-fn link_out(state: Path) -> Text {
-  "can't use the save \"{save_in(state).display()}\": it's a link out of its folder"
-}
+const link_out = "it's a link out of its folder"
 
 fn game_with_the_sketchbook(state: Path) -> Game {
   var game = Game.start(state)
@@ -20,8 +18,8 @@ fn game_with_the_sketchbook(state: Path) -> Game {
 // Leaves a campaign at `to`, and nothing in the save's place.
 fn move_a_campaign(state: Path, to: Path) {
   var game = game_with_the_sketchbook(state)
-  game.press("y")
-  game.check_last_line(0, "")
+  game.end(:quit("y"))
+  game.check_said_nothing()
   io.rename(save_in(state), to)
 }
 
@@ -32,8 +30,7 @@ fn check_link_out_at_the_start(state: Path, leads_to_nothing: Bool) {
   if leads_to_nothing { io.remove(moved) }
   file_details.make_symlink(moved, save_in(state))
 
-  var game = Game.start(state)
-  game.check_last_line(1, "declare: {link_out(state)}")
+  check_refusal(state, link_out)
   if file_details.link_target(save_in(state)) != moved.display().bytes { panic("the link changed") }
   is_untouched = if leads_to_nothing { not io.exists(moved) } else { io.read(moved) == before }
   if not is_untouched { panic("its target was touched") }
@@ -49,8 +46,8 @@ fn check_link_out_during_a_sitting(state: Path) {
 
   game.press("\x7f\x7fl", "Not saved")
   game.press("q", "It isn't saved.")
-  game.press("y")
-  game.check_last_line(0, "declare: the patrol isn't saved: {link_out(state)}")
+  game.end(:quit("y"))
+  game.check_last_line("declare: the patrol isn't saved: {complaint(state, link_out)}")
   if io.stat_no_follow(save_in(state))?.kind != :link { panic("the link was replaced") }
   if io.read(other) != before { panic("its target was touched") }
 }
@@ -105,16 +102,16 @@ fn check_link(
   })
 
   Log.line("trying {commands}")
+  if outcome is :refused { return check_refusal(state, link_out) }
   kind = io.stat_no_follow(save_in(state))?.kind
   var game = Game.start(state)
-  if outcome is :refused { return game.check_last_line(1, "declare: {link_out(state)}") }
   game.press(
     "",
     if outcome is :carries_on { "Kept 4/5  Disruption 3" } else { "Kept 5/5  Disruption 0" },
   )
   game.press("\r4q", "The patrol is saved.")
-  game.press("y")
-  game.check_last_line(0, "")
+  game.end(:quit("y"))
+  game.check_said_nothing()
   if io.stat_no_follow(save_in(state))?.kind != kind { panic("the link was replaced") }
 }
 

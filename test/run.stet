@@ -33,24 +33,19 @@ fn finished_patrol(state: Path?) -> Game {
   game
 }
 
-fn quit(edit game: Game, keys: Str) {
-  game.press(keys)
-  if game.wait_for_end() is not :exited(0) { panic("it didn't end cleanly") }
-}
-
 fn main() {
   io.with_temp_folder(state => {
     var game = finished_patrol(state)
-    quit(edit game, "q")
+    game.end(:quit("q"))
 
     // The report has opened the other petitions, and the last one taken up stays in hand.
     game = Game.start(state)
     game.press("p", "Best 7, Nothing to Declare")
     game.press("jjj\r", "Seized 0/4  Kept 3/5  Disruption 0")
-    quit(edit game, "qy")
+    game.end(:quit("qy"))
     game = Game.start(state)
     game.press("", "Petition: The Chandlers")
-    quit(edit game, "qy")
+    game.end(:quit("qy"))
   })
 
   // Each of the patrol's 16 moves can be undone, and then no more.
@@ -58,10 +53,10 @@ fn main() {
   regretful.press("\x7f" + "u".repeat(16), "You undo confiscating a fidget spinner")
   regretful.press("u", "Nothing to undo")
   regretful.press("", "Seized 0/4  Kept 5/5  Disruption 0")
-  quit(edit regretful, "qy")
+  regretful.end(:quit("qy"))
 
   var unsaved = finished_patrol(none)
   unsaved.press("", "Not saved")
   unsaved.press("q", "It isn't saved.")
-  quit(edit unsaved, "y")
+  unsaved.end(:quit("y"))
 }

@@ -2,23 +2,7 @@
 import file_details
 import io
 import tasks
-import ./game { Game, save_in }
-
-type Exit = ctrl_c | closed_terminal | kill
-
-fn end(edit game: Game, exit: Exit) {
-  match exit {
-    :ctrl_c => {
-      game.press("\x03")
-      if game.wait_for_end() is not :exited(130) { panic("Ctrl-C didn't end it") }
-    }
-    :closed_terminal => game.close_terminal()
-    :kill => {
-      _ = tasks.sleep(2s)
-      game.kill()
-    }
-  }
-}
+import ./game { Exit, Game, check_refusal, save_in }
 
 fn check_the_sketchbook_is_taken(state: Path) {
   var game = Game.start(state)
@@ -27,13 +11,12 @@ fn check_the_sketchbook_is_taken(state: Path) {
   game.press("", "Kept 4/5  Disruption 3")
   game.press("s", "◆  a mason's sketchbook")
   game.press("n", "Father taught me the hubs")
-  end(edit game, :ctrl_c)
+  game.end(:ctrl_c)
 }
 
-fn check_refusal(state: Path, reason: Str) {
+fn check_refused_and_untouched(state: Path, reason: Str) {
   before = io.read(save_in(state))
-  var game = Game.start(state)
-  game.check_last_line(1, "declare: can't use the save \"{save_in(state).display()}\": {reason}")
+  check_refusal(state, reason)
   if io.read(save_in(state)) != before { panic("the save was touched") }
 }
 
@@ -41,13 +24,13 @@ fn check_a_pipe_is_refused(state: Path) {
   io.make_folders("{state}/nothing-to-declare")
   file_details.make_pipe(save_in(state), 0x180)  // rw for its owner
   var game = Game.start(state)
-  if game.wait_for_end() is not :exited(1) { panic("a pipe wasn't refused") }
+  game.check_exit_code(1)
 }
 
 // Ctrl-Z comes straight after the move, or this long after it.
 fn check_a_kill_after_ctrl_z(state: Path, pause: Duration?) {
   var shell = Game.start_from_shell(state)
-  shell.press("\r\r\r\x7f1LKH\rj", "Take it")
+  shell.choose_the_sketchbook()
   if pause is some(time) {
     shell.press("\r")
     _ = tasks.sleep(time)
@@ -67,13 +50,13 @@ fn check_fg_after_ctrl_z(state: Path) {
   shell.press("\x1a", "Stopped")
   shell.press("fg; exit\r", "You take a mason's sketchbook")
   shell.press("u", "Kept 5/5  Disruption 0")
-  end(edit shell, :ctrl_c)
+  shell.end(:ctrl_c)
 }
 
 fn check_ctrl_c_repeated(state: Path) {
   var game = Game.start(state)
   game.press("", "Petition: The Town")
-  game.press("\r\r\r\x7f1LKH\rj", "Take it")
+  game.choose_the_sketchbook()
   game.press("\r")
   for _ in 0..5 {
     game.press("\x03")
@@ -93,18 +76,18 @@ fn main() {
 
   io.with_temp_folder(state => check_fg_after_ctrl_z(state))
   io.with_temp_folder(state => check_a_pipe_is_refused(state))
-  for exit in Exit.all {
+  for exit in [Exit.ctrl_c, :closed_terminal, :kill] {
     io.with_temp_folder(state => {
       var game = Game.start(state)
       game.press("", "Petition: The Town")
-      check_refusal(state, "another copy of the game is using it")
+      check_refused_and_untouched(state, "another copy of the game is using it")
       game.take_the_sketchbook()
-      end(edit game, exit)
+      game.end(exit)
       check_the_sketchbook_is_taken(state)
 
       whole = io.read(save_in(state))
       io.save(save_in(state), whole[..whole.size / 2])
-      check_refusal(state, "it's damaged")
+      check_refused_and_untouched(state, "it's damaged")
     })
   }
 }
