@@ -27,7 +27,7 @@ test "whatever was done first, the job can be finished with the least disruption
   commands: List<Command>,
 ) {
   var app = App.new()
-  for command in commands { app.obey(command) }
+  player.press(edit app, commands)
   solve(edit app)
   app.obey(:report)
   app.obey(:act)
@@ -37,9 +37,9 @@ test "whatever was done first, the job can be finished with the least disruption
 test "wherever objects have been moved, the job can be finished with the least disruption" (
   deeds: List<Deed>,
 ) {
-  var app = player.after(deeds)
+  var app = player.game_after(deeds)
   solve(edit app)
-  for command in [Command.report, :act] { app.obey(command) }
+  player.press(edit app, [:report, :act])
   expect app.page == :verdict and model.is_job_done(:town, app.patrol.timeline.whereabouts)
   expect model.disruption(app.patrol.timeline.whereabouts) == Petition.town.least
 }
@@ -120,16 +120,16 @@ test "contraband can still be traced after its invention has vanished" {
 test "a report that has been filed is judged afresh after another change" {
   var app = App.new()
   solve(edit app)
-  for command in [Command.report, :act, :back] { app.obey(command) }
+  player.press(edit app, [:report, :act, :back])
   player.pick_up(edit app, :fiddle)
-  for command in [Command.report, :act] { app.obey(command) }
+  player.press(edit app, [:report, :act])
   expect app.page == :report
 }
 
 test "a page is closed by the key that opened it, or by Esc, and leaves all as it was" (
   deeds: List<Deed>,
 ) {
-  var app = player.after(deeds)
+  var app = player.game_after(deeds)
   if app.page is some(:starting_over(_)) { app.obey(:back) }
   if app.page is not none { app.obey(:back) }
   app.obey(:yes)  // This only clears "Nothing to undo", as any command would.
@@ -147,7 +147,7 @@ test "a page is closed by the key that opened it, or by Esc, and leaves all as i
 test "the patrol goes on after a verdict" {
   var app = App.new()
   solve(edit app)
-  for command in [Command.report, :act, each(Command.act, Command.back)] { app.obey(command) }
+  player.press(edit app, [:report, :act, each(Command.act, Command.back)])
   expect app.page is none and not app.has_quit
 }
 
@@ -201,7 +201,7 @@ test "taking up the petition in hand only shows its orders" {
   var app = App.new()
   player.ask(edit app, :bicycles)
   before = app
-  for command in [Command.petitions, :act] { app.obey(command) }
+  player.press(edit app, [:petitions, :act])
   expect app.page == :orders
   app.obey(:act)
   expect app == before
@@ -213,7 +213,7 @@ test "an undo that would change the officer's own past goes back to the move's e
   site: Site,
   is_inside: Bool,
 ) {
-  var app = player.after(deeds)
+  var app = player.game_after(deeds)
   player.carry_out(edit app, :dump(object, object.home()))
   before = app.patrol.timeline
   player.pick_up(edit app, object)
@@ -241,12 +241,12 @@ test "an undo keeps what's chosen in a workshop, unless it takes that away" {
   chapel = Object.sketchbook.home()
   var app = App.new()
   player.carry_out(edit app, :dump(:bees, chapel))
-  for command in [Command.back, :step(:north)] { app.obey(command) }
+  player.press(edit app, [:back, :step(:north)])
   expect app.chosen() == Item.object(:bees)
   app.obey(:undo)
   expect app.visit == Visit { site: chapel, chosen: :thing(:chapel) }
 
-  for command in [Command.back, :step(:north), :undo] { app.obey(command) }
+  player.press(edit app, [:back, :step(:north), :undo])
   expect app.patrol.timeline == Timeline.new() and app.chosen() == Item.object(:handbell)
 }
 
@@ -264,7 +264,7 @@ test "u does nothing on the other pages" {
     [:report, :act],
   ]
 
-  for command in openings[each(0..openings.size)] { app.obey(command) }
+  player.press(edit app, openings[each(0..openings.size)])
   before = app
   app.obey(:undo)
   expect app == before
@@ -275,7 +275,7 @@ test "starting a petition over forgets the moves just if it's in hand" {
   var app = player.starting(:ringers)
   for object in [Object.bees, :grease] { player.pick_up(edit app, object) }
   player.choose_petition(edit app, petition)
-  for command in [Command.start_over, :yes] { app.obey(command) }
+  player.press(edit app, [:start_over, :yes])
   player.undo(edit app)
   expect app.had_nothing_to_undo == (petition is :ringers)
   expect app.patrol.timeline.displaced() == if petition is :town { [Object.bees] } else { [] }

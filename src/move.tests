@@ -1,14 +1,8 @@
 // The cases of the ticket that asked for undo, as the screen shows them.
 import ./app { App, Command }
 import ./player
-import ./reader { columns_of, list_on, screen_of }
+import ./reader { columns_of, has_counts, list_on, screen_of }
 import ./town { Petition }
-
-fn press(edit app: App, commands: [Command]) {
-  for command in commands { app.obey(command) }
-}
-
-fn has_counts(app: App, counts: Str) -> Bool { screen_of(app).lines()[0].ends_with(" {counts}") }
 
 // Returns the rows on the page of changes, a column at a time.
 fn changes_on(app: App) -> List<Text> {
@@ -69,7 +63,7 @@ test "confiscating is undone from another door, and the contraband stays traced"
   player.fetch(edit app, :spinner)
   expect has_counts(app, "Seized 1/4  Kept 3/5  Disruption 10")
   player.go_into(edit app, Site { place: :inn, era: :medieval })
-  press(edit app, [:back, :undo])
+  player.press(edit app, [:back, :undo])
   expect changes_on(app).size == 13 and not changes_on(app).any(row => row.starts_with("✗"))
   expect has_counts(app, "Seized 0/4  Kept 5/5  Disruption 0")
   expect lists(app, Site { place: :mill, era: :medieval }, "a fidget spinner")
@@ -82,7 +76,7 @@ test "an undo waits until the notebook, the satchel or the report is closed" {
   before = screen_of(app)
   app.obey(:undo)
   expect screen_of(app) == before and has_counts(app, "Disruption 3")
-  press(edit app, [:back, :undo])
+  player.press(edit app, [:back, :undo])
   expect has_counts(app, "Disruption 0")
 }
 
@@ -90,7 +84,7 @@ test "an undo after filing keeps the best report, and the petitions open" {
   var app = App.new()
   player.finish_with(edit app, player.best_loans(:town).sorted_by(loan => loan.0 is :fiddle))
   expect app.page == :verdict and has_counts(app, "Disruption 7")
-  press(edit app, [:back, :undo])
+  player.press(edit app, [:back, :undo])
   expect satchel(app).has(:fiddle) and has_counts(app, "Kept 4/5  Disruption 9")
   expect changes_on(app) == ["✗  the Saturday dances", "✗♥ Nan and Will's wedding"]
   app.obey(:petitions)

@@ -5,9 +5,19 @@ import ./street { Direction }
 import ./town { Era, Object, Petition, Place, Site, Thing }
 import ./workshop { Item }
 
+pub fn press(edit app: App, commands: [Command]) {
+  for command in commands { app.obey(command) }
+}
+
+// Returns the game as it would be after these commands, and leaves this one as it is.
+pub fn if_pressed(take app: App, commands: [Command]) -> App {
+  press(edit app, commands)
+  app
+}
+
 // The longest way back is from a question to the list of petitions, a workshop and the street.
 pub fn go_outside(edit app: App) {
-  for _ in 0..3 { app.obey(:back) }
+  press(edit app, [:back, :back, :back])
   expect app.page is none and app.visit is none
 }
 
@@ -45,9 +55,7 @@ fn choose(edit app: App, row: Size?) {
 pub fn step_down(edit app: App) {
   before = app
   app.obey(:step(:south))
-  var returned = copy app
-  returned.obey(:step(:north))
-  expect returned == before
+  expect if_pressed(app, [:step(:north)]) == before
 }
 
 pub fn ask(edit app: App, thing: Thing) {
@@ -111,9 +119,7 @@ pub fn lend(edit app: App, loans: [Loan]) {
   for (object, place, era) in loans { carry_out(edit app, :dump(object, Site { place, era })) }
 }
 
-pub fn file_report(edit app: App) {
-  for command in [Command.back, :report, :act] { app.obey(command) }
-}
+pub fn file_report(edit app: App) { press(edit app, [:back, :report, :act]) }
 
 // Seizes all the contraband, has just these goods away from home, and files the report.
 pub fn finish_with(edit app: App, loans: [Loan]) {
@@ -189,7 +195,7 @@ pub fn leads(app: App) -> List<Thing> {
   app.notebook.things().filter(thing => not app.notebook.has_asked(thing))
 }
 
-pub fn after(deeds: [Deed]) -> App {
+pub fn game_after(deeds: [Deed]) -> App {
   var app = App.new()
   for deed in deeds { carry_out(edit app, deed) }
   app

@@ -27,6 +27,11 @@ pub fn columns_of(lines: [Str], left: Size, right: Size) -> List<Text> {
     .filter(part => not part.is_empty())
 }
 
+// Whether the header ends with these counts.
+pub fn has_counts(app: App, counts: Str) -> Bool {
+  screen_of(app).lines()[0].ends_with(" {counts}")
+}
+
 // Returns the officer's column and row in the street.
 pub fn officer_on(screen: Str) -> (Int, Int) {
   for row, line in screen.lines() {

@@ -1,11 +1,11 @@
 import ./model
 import ./town { Era, Place }
 
-// One move by the officer. An object that's carried is left at a site, which `choice` picks from
-// those where it matters and one other. Any other object is picked up.
-data Move { object: Object, choice: u8, other: Site }
+// Something for the officer to try. An object that's carried is left at a site, which `choice`
+// picks from those where it matters and one other. Any other object is picked up.
+data Errand { object: Object, choice: u8, other: Site }
 
-fn Move.make(self, edit timeline: Timeline) -> Site {
+fn Errand.run(self, edit timeline: Timeline) -> Site {
   if timeline.site_of(@object) is some(site) {
     timeline.pick_up(@object, site) catch _ { panic("it's there") }
     return site
@@ -21,29 +21,29 @@ fn Move.make(self, edit timeline: Timeline) -> Site {
   site
 }
 
-fn after(moves: [Move]) -> Timeline {
+fn timeline_after(errands: [Errand]) -> Timeline {
   var timeline = Timeline.new()
-  for move in moves { _ = move.make(edit timeline) }
+  for errand in errands { _ = errand.run(edit timeline) }
   timeline
 }
 
-test "a thing survives if any complete set of its causes remains" (moves: List<Move>) {
-  timeline = after(moves)
+test "a thing survives if any complete set of its causes remains" (errands: List<Errand>) {
+  timeline = timeline_after(errands)
   expect Thing.all.all(
     thing => timeline.stands(thing) == model.survives(thing, timeline.whereabouts)
   )
 }
 
-test "a change affects only later times" (moves: List<Move>, last: Move) {
-  before = after(moves)
+test "a change affects only later times" (errands: List<Errand>, last: Errand) {
+  before = timeline_after(errands)
   var timeline = copy before
-  site = last.make(edit timeline)
+  site = last.run(edit timeline)
   expect timeline.differences(before).all(thing => thing.year > site.era.year)
 }
 
-test "putting everything back, in any order, restores the town" (moves: List<Move>) {
-  var timeline = after(moves)
-  for object in moves.map(move => move.object) {
+test "putting everything back, in any order, restores the town" (errands: List<Errand>) {
+  var timeline = timeline_after(errands)
+  for object in errands.map(errand => errand.object) {
     if timeline.site_of(object) is some(site) { timeline.pick_up(object, site) }
     timeline.leave(object, object.home())
   }

@@ -54,7 +54,7 @@ test "a key reaches the game just if the game can be seen, however the window is
   deeds: List<Deed>,
   turns: List<(u8, u8, u8)>,
 ) {
-  var app = player.after(deeds), session = ui.Session.new((80, 24))
+  var app = player.game_after(deeds), session = ui.Session.new((80, 24))
   var expected = copy app
   for (width, height, choice) in turns {
     if app.has_quit { return }  // The program has ended.
@@ -200,11 +200,6 @@ fn expect_chosen(app: App, item: Item) {
   expect detail_on(screen)[0] == paint.capitalized(title)
 }
 
-fn after(take app: App, command: Command) -> App {
-  app.obey(command)
-  app
-}
-
 // Asks a new question, and checks the answer and each key that may come next.
 fn ask_any_lead(edit app: App, edit rng: random.Rng) {
   thing = rng.choice(player.leads(app)) else panic("there's nothing left to ask")
@@ -218,12 +213,13 @@ fn ask_any_lead(edit app: App, edit rng: random.Rng) {
   expect Thing.all.filter(other => app.notebook.has_asked(other))
     == Thing.all.filter(other => before.notebook.has_asked(other) or other == thing)
 
-  expect after(app, :act) == app
-  expect after(app, :notebook).page is some(:notebook(reading)) and reading.thing == thing
+  expect player.if_pressed(app, [:act]) == app
+  expect player.if_pressed(app, [:notebook]).page is some(:notebook(reading))
+    and reading.thing == thing
   items = app.items_at(thing.site())
   row = items.find(Item.thing(thing)) else panic("it has left the list")
-  expect_chosen(after(app, :step(:north)), items[(row - 1).floor_mod(items.size)])
-  expect_chosen(after(app, :step(:south)), items[(row + 1).floor_mod(items.size)])
+  expect_chosen(player.if_pressed(app, [:step(:north)]), items[(row - 1).floor_mod(items.size)])
+  expect_chosen(player.if_pressed(app, [:step(:south)]), items[(row + 1).floor_mod(items.size)])
 }
 
 test "whatever is asked about stays chosen, in any history and in any order" (
@@ -381,10 +377,10 @@ test "no screen names contraband before an answer has, whatever is done" (deeds:
     )
     for shown in [
       app,
-      after(app, :back),
-      after(app, :report),
-      after(app, :satchel),
-      after(app, :notebook),
+      player.if_pressed(app, [:back]),
+      player.if_pressed(app, [:report]),
+      player.if_pressed(app, [:satchel]),
+      player.if_pressed(app, [:notebook]),
     ] {
       screen = page(shown, 0).text().lower_ascii()
       expect not secrets.any(object => screen.contains(object.title.lower_ascii()))
@@ -394,7 +390,7 @@ test "no screen names contraband before an answer has, whatever is done" (deeds:
 
 test "the header picks out the era that the officer is in" {
   era = each(Era.all)
-  app = after(after(App.new(), :back), :travel(era))
+  app = player.if_pressed(App.new(), [:back, :travel(era)])
   picked = page(app, 0).runs()[0].filter(run => run.style.reverse)
   expect picked.map(run => run.text) == [" {era.year} "]
 }

@@ -16,37 +16,39 @@ fn expect_changes(before: App, after: App, heading: Str) {
   if not changed.is_empty() { expect_by_era(lines[4..23], changed, after) }
 }
 
-fn expect_undo(take app: App, heading: Str) {
-  before = app
-  app.obey(:undo)
-  expect_changes(before, app, heading)
-}
-
 test "taking, leaving and undoing either show all that came or went, in any history" (
   deeds: List<Deed>,
   choice: u8,
 ) {
-  app = player.after(deeds)
+  app = player.game_after(deeds)
   for object in Object.all {
     if app.patrol.timeline.site_of(object) is some(site) and app.notebook.can_find(object) {
-      var after = copy app
-      player.pick_up(edit after, object)
+      var moved = copy app
+      player.pick_up(edit moved, object)
       verb = if object.is_contraband { "confiscate" } else { "take" }
-      expect_changes(app, after, "You {verb} {object.title} at {site}.")
+      expect_changes(app, moved, "You {verb} {object.title} at {site}.")
       making = if object.is_contraband { "confiscating" } else { "taking" }
-      expect_undo(after, "You undo {making} {object.title} at {site}.")
+      expect_changes(
+        moved,
+        player.if_pressed(moved, [:undo]),
+        "You undo {making} {object.title} at {site}.",
+      )
     }
 
     var carrying = copy app
     player.fetch(edit carrying, object)
     sites = model.sites_that_matter(object)
     site = sites[Int(choice) % sites.size]
-    var after = copy carrying
-    player.leave(edit after, object, site)
+    var moved = copy carrying
+    player.leave(edit moved, object, site)
     verb = if site == object.home() { "put back" } else { "leave" }
-    expect_changes(carrying, after, "You {verb} {object.title} at {site}.")
+    expect_changes(carrying, moved, "You {verb} {object.title} at {site}.")
     making = if site == object.home() { "putting back" } else { "leaving" }
-    expect_undo(after, "You undo {making} {object.title} at {site}.")
+    expect_changes(
+      moved,
+      player.if_pressed(moved, [:undo]),
+      "You undo {making} {object.title} at {site}.",
+    )
   }
 }
 
@@ -54,7 +56,7 @@ test "the page says when an undo has taken the officer back in time" {
   era = each(Era.all)
   var app = App.new()
   player.pick_up(edit app, :sketchbook)
-  for command in [Command.back, :travel(era), :undo] { app.obey(command) }
+  player.press(edit app, [:back, :travel(era), :undo])
   expect screen_of(app).lines()[3]
     == if era is :medieval {
       ""

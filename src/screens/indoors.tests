@@ -49,7 +49,7 @@ test "every workshop's list and accounts agree with history" (
   deeds: List<Deed>,
   is_informed: Bool,
 ) {
-  var app = player.after(deeds)
+  var app = player.game_after(deeds)
   if is_informed { player.follow_every_lead(edit app) }
   for era in Era.all {
     for place in Place.all { expect_workshop(edit app, Site { place, era }) }
@@ -66,7 +66,7 @@ test "a list that's too long for the screen scrolls" {
 }
 
 test "a school that was never founded doesn't speak of a guildhall that was never built" {
-  var app = player.after([:fetch(:spinner), :fetch(:grease)])
+  var app = player.game_after([:fetch(:spinner), :fetch(:grease)])
   player.ask(edit app, :school)
   lines = detail_on(screen_of(app))
   expect says(lines, "✗ the guildhall") and not says(lines, "The guildhall's upper room")

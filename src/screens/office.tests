@@ -46,9 +46,7 @@ test "the header and the report agree with history, and fit" (
   var app = player.starting(petition)
   for deed in deeds {
     player.carry_out(edit app, deed)
-    var reporting = copy app
-    for command in [Command.back, :report] { reporting.obey(command) }
-    expect_report(reporting)
+    expect_report(player.if_pressed(app, [:back, :report]))
   }
 }
 

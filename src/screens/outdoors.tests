@@ -27,14 +27,14 @@ test "the caption says how many things it has no room for" {
 }
 
 test "the caption agrees with history" (deeds: List<Deed>, sites: List<Site>) {
-  var app = player.after(deeds)
+  var app = player.game_after(deeds)
   for site in sites { expect_caption(edit app, site) }
 }
 
 test "a place is marked just if it has traced contraband, or something to ask about" (
   deeds: List<Deed>,
 ) {
-  var app = player.after(deeds)
+  var app = player.game_after(deeds)
   player.go_outside(edit app)
   for era in Era.all {
     app.obey(:travel(era))
@@ -54,7 +54,7 @@ test "a place is marked just if it has traced contraband, or something to ask ab
 }
 
 test "the street's key help fits, and mentions p" {
-  expect screen_of(player.after([:press(:back)])).lines()[22..] == [
+  expect screen_of(player.game_after([:press(:back)])).lines()[22..] == [
     " arrows walk  Enter inspect  1-4 era",
     " s satchel  n notebook  r report  p petitions  ? help",
   ]

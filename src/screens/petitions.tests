@@ -1,7 +1,7 @@
 import /src/app { Command }
 import /src/model
 import /src/player { best_loans, usual_three }
-import /src/reader { columns_of, screen_of }
+import /src/reader { columns_of, has_counts, screen_of }
 import /src/town { Object, Site }
 
 fn list_with(take app: App, chosen: Petition) -> Text {
@@ -13,8 +13,6 @@ fn list_with(take app: App, chosen: Petition) -> Text {
 fn rows(app: App) -> List<Text> {
   list_with(app, app.petition).lines()[4..9].map(line => line.words().list().join(" "))
 }
-
-fn has_counts(app: App, counts: Str) -> Bool { screen_of(app).lines()[0].ends_with(" {counts}") }
 
 test "a newcomer has The Town in hand, and can't take up another or start it over" {
   var app = App.new()
@@ -83,7 +81,7 @@ test "The Town's best answer doesn't do for the Innkeepers, and trying it leaves
   expect app.patrol.timeline.site_of(:handbell) == Site { place: :mill, era: :medieval }
 }
 
-// Case 3's second report, which has the block and the bees in place of the sapling.
+// Files a worse report than the Ringers' best, with the block and the bees in place of the sapling.
 fn finish_ringers_worse(edit app: App) {
   player.finish_with(
     edit app,
@@ -109,12 +107,12 @@ test "x asks, and then starts the petition over and keeps its best report and th
   finish_ringers_worse(edit app)
   app.obey(:petitions)
   before = app
-  for command in [Command.start_over, :act] { app.obey(command) }
+  player.press(edit app, [:start_over, :act])
   expect screen_of(app).contains("Start The Ringers over?")
   app.obey(:back)
   expect app == before
 
-  for command in [Command.start_over, :yes] { app.obey(command) }
+  player.press(edit app, [:start_over, :yes])
   expect has_counts(app, "Seized 0/4  Kept 5/5  Disruption 0")
   expect screen_of(app).contains("Best 10, Nothing to Declare")
   expect app.notebook == before.notebook and app.patrol_of(:town) == before.patrol_of(:town)
@@ -127,7 +125,7 @@ test "starting The Town over from another petition leaves that one in hand, and 
   player.pick_up(edit app, :bees)
   player.choose_petition(edit app, :town)
   before = app
-  for command in [Command.start_over, :yes] { app.obey(command) }
+  player.press(edit app, [:start_over, :yes])
   expect rows(app) == rows(before) and app.patrol_of(:chandlers) == before.patrol_of(:chandlers)
   app.obey(:act)
   expect app.petition is :town and app.patrol.timeline.whereabouts == model.as_found()

@@ -19,7 +19,7 @@ test "the satchel lists what has been moved, and Enter does what it offers" (
   deeds: List<Deed>,
   workshop: Site?,
 ) {
-  var app = player.after(deeds)
+  var app = player.game_after(deeds)
   player.go_outside(edit app)
   if workshop is some(site) { player.go_into(edit app, site) }
   app.obey(:satchel)
@@ -36,8 +36,7 @@ test "the satchel lists what has been moved, and Enter does what it offers" (
     expect detail_on(screen)[0].equals_no_case_ascii(object.title)
       and says(detail_on(screen), offer)
 
-    var pressed = copy app
-    pressed.obey(:act)
+    pressed = player.if_pressed(app, [:act])
     if offer.starts_with("Enter") {
       expect pressed.patrol.timeline.site_of(object) == workshop
     } else {

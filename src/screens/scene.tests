@@ -26,7 +26,7 @@ const sights: List<(Thing, Text)> = [
 ]
 
 test "a thing is in the picture just if it stands and has begun" (deeds: List<Deed>) {
-  timeline = player.after(deeds).patrol.timeline
+  timeline = player.game_after(deeds).patrol.timeline
   for era in Era.all {
     seen = picture(timeline, era)
     for (thing, strokes) in sights {
@@ -40,7 +40,7 @@ test "a thing is in the picture just if it stands and has begun" (deeds: List<De
 }
 
 test "taking an object changes no picture of its own era or an earlier one" (deeds: List<Deed>) {
-  before = player.after(deeds).patrol.timeline
+  before = player.game_after(deeds).patrol.timeline
   for object in Object.all {
     site = before.site_of(object) else continue
     var timeline = copy before
@@ -52,7 +52,7 @@ test "taking an object changes no picture of its own era or an earlier one" (dee
 }
 
 test "a house has its roof just while its thing stands" (deeds: List<Deed>, era: Era) {
-  timeline = player.after(deeds).patrol.timeline
+  timeline = player.game_after(deeds).patrol.timeline
   for house in houses {
     var frame = Frame.new((plot_columns, plot_rows + 1))
     Scene { timeline, era, beat: 0 }.draw_place(edit frame, house.thing.place, 0, 0)
