@@ -1,47 +1,26 @@
 import ./history { Whereabouts }
 import ./model
 import ./player { Deed }
-import ./town { Place }
 
-fn lend(edit app: App, object: Object, place: Place) {
-  player.pick_up(edit app, object)
-  player.leave(edit app, object, Site { place, era: object.era })
+fn expect_least_can_be_reached(take app: App, petition: Petition) {
+  player.take_up(edit app, petition)
+  player.finish_with(edit app, player.best_loans(petition))
+  (timeline, least) = (app.patrol.timeline, model.least(petition))
+  expect app.page == :verdict and model.is_job_done(petition, timeline.whereabouts)
+  expect model.disruption(timeline.whereabouts) == least and app.best_filed(petition) == least
+  expect report.disrupted(timeline).size == petition.least
 }
 
-fn solve(edit app: App) {
-  player.follow_every_lead(edit app)
-  for object in Object.all {
-    if not app.patrol.timeline.is_carried(object) { player.pick_up(edit app, object) }
-    if not object.is_contraband { player.leave(edit app, object, object.home()) }
-  }
-
-  lend(edit app, :sketchbook, :yard)
-  lend(edit app, :grease, :mill)
-  lend(edit app, :flask, :garden)
-  lend(edit app, :toy_coach, :yard)
-  lend(edit app, :fiddle, :inn)
-  lend(edit app, :sapling, :loft)
-}
-
-test "whatever was done first, the job can be finished with the least disruption" (
+test "each petition can be finished with its least disruption, whatever was done in it first" (
   commands: List<Command>,
-) {
-  var app = App.new()
-  player.press(edit app, commands)
-  solve(edit app)
-  app.obey(:report)
-  app.obey(:act)
-  expect app.page == :verdict and report.disrupted(app.patrol.timeline).size == Petition.town.least
-}
-
-test "wherever objects have been moved, the job can be finished with the least disruption" (
   deeds: List<Deed>,
 ) {
-  var app = player.game_after(deeds)
-  solve(edit app)
-  player.press(edit app, [:report, :act])
-  expect app.page == :verdict and model.is_job_done(:town, app.patrol.timeline.whereabouts)
-  expect model.disruption(app.patrol.timeline.whereabouts) == Petition.town.least
+  for petition in Petition.all {
+    var app = player.starting(petition)
+    expect_least_can_be_reached(player.if_pressed(app, commands), petition)
+    for deed in deeds { player.carry_out(edit app, deed) }
+    expect_least_can_be_reached(app, petition)
+  }
 }
 
 // Where the objects should be, and where they were before each move that can be undone.
@@ -119,7 +98,7 @@ test "contraband can still be traced after its invention has vanished" {
 
 test "a report that has been filed is judged afresh after another change" {
   var app = App.new()
-  solve(edit app)
+  player.arrange(edit app, player.best_loans(:town))
   player.press(edit app, [:report, :act, :back])
   player.pick_up(edit app, :fiddle)
   player.press(edit app, [:report, :act])
@@ -146,20 +125,9 @@ test "a page is closed by the key that opened it, or by Esc, and leaves all as i
 
 test "the patrol goes on after a verdict" {
   var app = App.new()
-  solve(edit app)
+  player.arrange(edit app, player.best_loans(:town))
   player.press(edit app, [:report, :act, each(Command.act, Command.back)])
   expect app.page is none and not app.has_quit
-}
-
-test "each petition can be finished with its least disruption, whatever was done in it first" (
-  petition: Petition,
-  deeds: List<Deed>,
-) {
-  var app = player.starting(petition)
-  for deed in deeds { player.carry_out(edit app, deed) }
-  player.take_up(edit app, petition)
-  player.finish_with(edit app, player.best_loans(petition))
-  expect app.page == :verdict and app.best_filed(petition) == model.least(petition)
 }
 
 test "each petition's town, place and era are as they were left, whatever is done in the others" (
@@ -252,7 +220,7 @@ test "an undo keeps what's chosen in a workshop, unless it takes that away" {
 
 test "u does nothing on the other pages" {
   var app = App.new()
-  solve(edit app)
+  player.arrange(edit app, player.best_loans(:town))
   openings: List<List<Command>> = [
     [:satchel],
     [:notebook],

@@ -121,8 +121,8 @@ pub fn lend(edit app: App, loans: [Loan]) {
 
 pub fn file_report(edit app: App) { press(edit app, [:back, :report, :act]) }
 
-// Seizes all the contraband, has just these goods away from home, and files the report.
-pub fn finish_with(edit app: App, loans: [Loan]) {
+// Seizes all the contraband, and has just these goods away from home.
+pub fn arrange(edit app: App, loans: [Loan]) {
   for object in Object.all {
     if object.is_contraband {
       fetch(edit app, object)
@@ -132,6 +132,10 @@ pub fn finish_with(edit app: App, loans: [Loan]) {
   }
 
   lend(edit app, loans)
+}
+
+pub fn finish_with(edit app: App, loans: [Loan]) {
+  arrange(edit app, loans)
   file_report(edit app)
 }
 
