@@ -32,7 +32,7 @@ pub type Command =
 
 // A move has been made or undone, and these things have come or gone because of it. `has_traveled`
 // is whether the officer had to go back to the move's era to undo it.
-pub data Ripple {
+pub data Changes {
   move: Move,
   things: List<Thing>,
   is_undo: Bool = false,
@@ -44,7 +44,7 @@ pub data Reading { thing: Thing, trail: List<Thing> = [] }
 
 // A page covers the street or the workshop until it's closed.
 pub type Page =
-  | ripple(Ripple)
+  | changes(Changes)
   | satchel(row: Size)
   | notebook(Reading)
   | orders
@@ -52,7 +52,7 @@ pub type Page =
   | verdict
   | petitions(chosen: Petition)
   | starting_over(Petition)
-  | resignation
+  | quitting
 
 // A value for each petition that has one, in the order of `Petition`.
 pub type ByPetition<T> = [T?; Petition.all.size]
@@ -114,7 +114,7 @@ spec fn can_be_open(
       and every effect in reading.trail { notebook.knows(effect) }
     :satchel(row) => row == 0 or row < timeline.displaced().size
     :verdict => report.is_acceptable(petition, timeline)
-    :ripple(_) | :orders | :report | :petitions(_) | :starting_over(_) | :resignation => true
+    :changes(_) | :orders | :report | :petitions(_) | :starting_over(_) | :quitting => true
   }
 }
 

@@ -42,7 +42,7 @@ test "a patrol moves the objects that the player means to, and history follows t
   var app = App.new(), expected = Expected {}
   for deed in deeds {
     is_asked_to_start_over = app.page == Page.starting_over(app.petition)
-    can_undo_here = app.page is none | some(:ripple(_))
+    can_undo_here = app.page is none | some(:changes(_))
     player.carry_out(edit app, deed)
     match deed {
       :fetch(object) => expected.move(object, none)

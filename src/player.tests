@@ -77,7 +77,7 @@ pub fn leave(edit app: App, object: Object, site: Site) {
 
 // Closes any page on which u does nothing, and presses it.
 pub fn undo(edit app: App) {
-  while app.page is some(page) and page is not :ripple(_) { app.obey(:back) }
+  while app.page is some(page) and page is not :changes(_) { app.obey(:back) }
   app.obey(:undo)
 }
 

@@ -4,7 +4,7 @@ import extra/tui { Frame }
 import ./app { App }
 import ./keys
 import ./report
-import ./screens/casebook
+import ./screens/notebook_page
 import ./screens/changes
 import ./screens/indoors
 import ./screens/office
@@ -53,15 +53,15 @@ fn page(app: App, beat: Int) -> Frame {
   draw_header(edit frame, app)
   if app.page is some(open) {
     match open {
-      :ripple(ripple) => changes.draw_ripple(edit frame, app, ripple)
-      :notebook(reading) => casebook.draw(edit frame, app, reading)
+      :changes(latest) => changes.draw(edit frame, app, latest)
+      :notebook(reading) => notebook_page.draw(edit frame, app, reading)
       :satchel(row) => satchel.draw(edit frame, app, row)
       :orders => office.draw_orders(edit frame, app.petition)
       :report => office.draw_report(edit frame, app)
       :verdict => office.draw_verdict(edit frame, app)
       :petitions(chosen) => petitions.draw(edit frame, app, chosen)
       :starting_over(petition) => petitions.draw_question(edit frame, petition)
-      :resignation => office.draw_resignation(edit frame, app)
+      :quitting => office.draw_resignation(edit frame, app)
     }
   } else if app.visit is some(visit) {
     indoors.draw(edit frame, app, visit, beat)

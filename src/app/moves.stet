@@ -7,8 +7,8 @@ fn App.make_move(edit self, move: Move) {
   // Only a leave can be refused, and the satchel's page already shows the reason.
   changed = move.made(@patrol.timeline) catch _ { return }
   if not move.is_take { @notebook.note_left(move.object, move.site) }
-  ripple = Ripple { move, things: changed.differences(@patrol.timeline) }
-  @change_history(changed, @moves + [move], ripple)
+  changes = Changes { move, things: changed.differences(@patrol.timeline) }
+  @change_history(changed, @moves + [move], changes)
 }
 
 fn App.undo(edit self) {
@@ -23,8 +23,8 @@ fn App.undo(edit self) {
   // Nothing may change in the year that the officer is standing in, or before it.
   has_traveled = things.any(thing => thing.year <= @patrol.era.year)
   if has_traveled { @travel(move.site.era) }
-  ripple = Ripple { move, things, is_undo: true, has_traveled }
-  @change_history(changed, @moves[..@moves.size - 1], ripple)
+  changes = Changes { move, things, is_undo: true, has_traveled }
+  @change_history(changed, @moves[..@moves.size - 1], changes)
 }
 
 // Takes up a timeline, along with the moves that lead to it, and shows what that changed.
@@ -32,7 +32,7 @@ fn App.change_history(
   edit self,
   take timeline: Timeline,
   take moves: List<Move>,
-  take ripple: Ripple,
+  take changes: Changes,
 ) {
   proved require lead_to(moves, timeline.whereabouts)
   proved require every move in moves { is_in_sight(move.object, @notebook) }
@@ -41,8 +41,8 @@ fn App.change_history(
   }
 
   (@patrol.timeline, @moves) = (timeline, moves)
-  @notebook.note(ripple.things)
-  @page = :ripple(ripple)
+  @notebook.note(changes.things)
+  @page = :changes(changes)
   if @visit is some(visit) {
     @visit = Visit.new(visit.site, @patrol.timeline, @notebook, keeping: visit.chosen)
   }

@@ -94,18 +94,18 @@ pub fn App.obey(edit self, command: Command) {
   claim every object: Object {
     if carries_on(old self, command)
         and @patrol.timeline.site_of(object) != (old @patrol.timeline).site_of(object) {
-      @page is some(:ripple(ripple))
-        and ripple.move.object == object
-        and ripple.is_undo == undoes(old self, command)
-        and ripple.has_traveled == (@patrol.era != old @patrol.era)
-        and (if ripple.is_undo {
-          ripple.move == (old @moves).last()
+      @page is some(:changes(changes))
+        and changes.move.object == object
+        and changes.is_undo == undoes(old self, command)
+        and changes.has_traveled == (@patrol.era != old @patrol.era)
+        and (if changes.is_undo {
+          changes.move == (old @moves).last()
         } else {
-          ripple.move.site == old @site()
-            and ripple.move.is_take == @patrol.timeline.is_carried(object)
+          changes.move.site == old @site()
+            and changes.move.is_take == @patrol.timeline.is_carried(object)
         })
         and every thing: Thing {
-          ripple.things.has(thing)
+          changes.things.has(thing)
             == (@patrol.timeline.stands(thing) != (old @patrol.timeline).stands(thing))
         }
     }
@@ -124,7 +124,7 @@ pub fn App.obey(edit self, command: Command) {
   claim @has_quit
     == (old @has_quit
       or command is :quit and old @page is some(:verdict) and old @is_saved
-      or command is :yes and old @page is some(:resignation))
+      or command is :yes and old @page is some(:quitting))
 
   claim forgets_nothing(old @notebook, @notebook)
 
@@ -181,15 +181,15 @@ pub fn App.obey(edit self, command: Command) {
   @had_nothing_to_undo = false
   match (command, @page) {
     (:quit, some(:verdict)) if @is_saved => @has_quit = true
-    (:yes, some(:resignation)) => @has_quit = true
+    (:yes, some(:quitting)) => @has_quit = true
     // The key that opens a page also closes it.
     (:satchel, some(:satchel(_))) | (:notebook, some(:notebook(_))) => @page = none
     (:report, some(:report)) | (:orders, some(:orders)) => @page = none
     (:petitions, some(:petitions(_))) => @page = none
     (:back, some(:starting_over(petition))) => @page = :petitions(petition)
     (:back, some(_)) => @page = none
-    (:undo, none | some(:ripple(_))) => @undo()
-    (:quit, _) => @page = :resignation
+    (:undo, none | some(:changes(_))) => @undo()
+    (:quit, _) => @page = :quitting
     (:satchel, _) => @page = :satchel(0)
     (:notebook, _) => @page = :notebook(Reading { thing: @thing_in_view() })
     (:report, _) => @page = :report

@@ -5,13 +5,13 @@ fn App.obey_on_page(edit self, command: Command, page: Page) {
   proved require @page == page
 
   match page {
-    :ripple(_) | :orders | :verdict => if command is :act { @page = none }
+    :changes(_) | :orders | :verdict => if command is :act { @page = none }
     :report => if command is :act and report.is_acceptable(@petition, @patrol.timeline) {
       @file_report()
     }
     :petitions(chosen) => @obey_in_petitions(command, chosen)
     :starting_over(petition) => if command is :yes { @start_over(petition) }
-    :resignation => {}
+    :quitting => {}
     :satchel(row) => @obey_in_satchel(command, row)
     :notebook(reading) => @obey_in_notebook(command, reading)
   }

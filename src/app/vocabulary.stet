@@ -19,7 +19,7 @@ spec fn leaves(app: App, command: Command, object: Object) -> Bool {
 
 // u, in the street, in a workshop or on the page of changes.
 spec fn asks_to_undo(app: App, command: Command) -> Bool {
-  command is :undo and app.page is none | some(:ripple(_))
+  command is :undo and app.page is none | some(:changes(_))
 }
 
 spec fn undoes(app: App, command: Command) -> Bool {

@@ -1,18 +1,18 @@
 // Shows how history has changed.
 import extra/tui { Frame }
-import /src/app { App, Ripple }
+import /src/app { App, Changes }
 import /src/move { Move }
 import /src/story/petitioners
 import /src/town { Era, Thing }
 import ./dossier
 import ./paint { run }
 
-pub fn draw_ripple(edit frame: Frame, app: App, ripple: Ripple) {
-  Move { object, site, .. } = ripple.move
-  (make, making) = verbs(ripple.move)
-  verb = if ripple.is_undo { "undo {making}" } else { "{make}" }
+pub fn draw(edit frame: Frame, app: App, changes: Changes) {
+  Move { object, site, .. } = changes.move
+  (make, making) = verbs(changes.move)
+  verb = if changes.is_undo { "undo {making}" } else { "{make}" }
   frame.put(1, 2, "You {verb} {object.title} at {site}.", paint.strong)
-  if ripple.has_traveled {
+  if changes.has_traveled {
     frame.put(
       1,
       3,
@@ -21,10 +21,10 @@ pub fn draw_ripple(edit frame: Frame, app: App, ripple: Ripple) {
     )
   }
 
-  if ripple.things.is_empty() {
+  if changes.things.is_empty() {
     frame.put(1, 4, "The years go by just as they did. Nothing changes.", paint.plain)
   } else {
-    draw_by_era(edit frame, app, 4, ripple.things)
+    draw_by_era(edit frame, app, 4, changes.things)
   }
 
   paint.key_help(edit frame, [

@@ -68,7 +68,7 @@ test "the page says when an undo has taken the officer back in time" {
 test "the page would fit if everything after 1420 changed at once" {
   things = Thing.all.filter(thing => thing.year > 1420)
   var frame = Frame.new((paint.columns, paint.rows))
-  draw_ripple(edit frame, App.new(), Ripple {
+  draw(edit frame, App.new(), Changes {
     move: Move { object: :spinner, site: Object.spinner.home(), is_take: true },
     things,
   })
