@@ -11,6 +11,7 @@ import ./screens/office
 import ./screens/outdoors
 import ./screens/paint
 import ./screens/petitions
+import ./screens/question
 import ./screens/satchel
 import ./town { Era }
 
@@ -60,8 +61,8 @@ fn page(app: App, beat: Int) -> Frame {
       :report => office.draw_report(edit frame, app)
       :verdict => office.draw_verdict(edit frame, app)
       :petitions(chosen) => petitions.draw(edit frame, app, chosen)
-      :starting_over(petition) => petitions.draw_question(edit frame, petition)
-      :quitting => office.draw_resignation(edit frame, app)
+      :starting_over(petition) => question.draw_starting_over(edit frame, petition)
+      :quitting => question.draw_quitting(edit frame, app.is_saved)
     }
   } else if app.visit is some(visit) {
     indoors.draw(edit frame, app, visit, beat)

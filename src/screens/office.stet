@@ -146,18 +146,3 @@ pub fn draw_verdict(edit frame: Frame, app: App) {
   ])
   paint.key_help(edit frame, [("Esc", "back to the patrol"), ("p", "petitions"), ("q", "quit")])
 }
-
-pub fn draw_resignation(edit frame: Frame, app: App) {
-  paint.centered(
-    edit frame,
-    paint.columns / 2,
-    10,
-    if app.is_saved {
-      "Stop for now? The patrol is saved."
-    } else {
-      "Give up the patrol? It isn't saved."
-    },
-    paint.strong,
-  )
-  paint.key_help(edit frame, [("y", "quit"), ("Esc", "stay")])
-}

@@ -22,13 +22,6 @@ pub fn draw(edit frame: Frame, app: App, chosen: Petition) {
   paint.key_help(edit frame, [("↑↓", "choose")] + offers + [("Esc", "close")])
 }
 
-pub fn draw_question(edit frame: Frame, petition: Petition) {
-  middle = paint.columns / 2
-  paint.centered(edit frame, middle, 10, "Start {petition.title} over?", paint.strong)
-  paint.centered(edit frame, middle, 12, "Its best report and your notebook are kept.", paint.faint)
-  paint.key_help(edit frame, [("y", "start over"), ("Esc", "leave it as it is")])
-}
-
 fn label(app: App, petition: Petition) -> Paragraph {
   title = petition.title.pad_end(17)
   if not app.is_open(petition) { return [run("{title}locked", paint.faint)] }
