@@ -3,7 +3,6 @@ import extra/tui { Run, Style }
 import /src/app { App }
 import /src/history { Cause }
 import /src/notebook
-import /src/report
 import /src/story { chronicle }
 import /src/story/objects
 import /src/story/petitioners
@@ -84,8 +83,7 @@ pub fn describe(app: App, thing: Thing) -> List<Paragraph> {
   }
 
   if app.petition.wishes().has(thing) {
-    aim = if report.stood_as_found(thing) { "to keep" } else { "for" }
-    lines.push([run("♥ {petitioners.have_asked(app.petition)} {aim} this.", paint.bad)])
+    lines.push([run("♥ {petitioners.have_asked(app.petition, thing)} this.", paint.bad)])
   }
 
   lines.push([run(if stands { entry.look } else { entry.absence })])

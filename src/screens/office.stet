@@ -29,17 +29,17 @@ pub fn draw_orders(edit frame: Frame, petition: Petition) {
       run("We believe that {report.contraband.size} objects were smuggled into earlier centuries."),
     ],
     [],
-    order(
+    with_lead(
       "Trace them. ",
       "Inspect whatever is out of place, and ask who taught whom. Nobody will show you "
         + "contraband until an answer has named it.",
     ),
-    order(
+    with_lead(
       "Seize them. ",
       "All that descends from an object goes with it, unless some other complete set of "
         + "causes remains. You can always put it back.",
     ),
-    order(
+    with_lead(
       "Mend the damage. ",
       "Borrow honest goods, and leave them where and when they'll do instead. They'll be "
         + "missed where they were, so tread lightly.",
@@ -47,23 +47,26 @@ pub fn draw_orders(edit frame: Frame, petition: Petition) {
     [],
     [run("♥ ", paint.bad), run(request(petition))],
     [],
-    keys("arrows", "or hjkl walk, Shift strides", "1-4", "change era"),
-    keys("Enter", "inspect, ask, take or leave", "Esc u", "go back, undo"),
-    keys("n s r p", "notebook, satchel, report, petitions", "? q", "these orders, quit"),
+    two_keys("arrows", "or hjkl walk, Shift strides", "1-4", "change era"),
+    two_keys("Enter", "inspect, ask, take or leave", "Esc u", "go back, undo"),
+    two_keys("n s r p", "notebook, satchel, report, petitions", "? q", "these orders, quit"),
   ])
   paint.key_help(edit frame, [("Enter", "patrol")])
 }
 
 fn request(petition: Petition) -> Text {
-  to_keep = dossier.listed(petition.wishes().filter(report.stood_as_found))
+  standing = petition.wishes().filter(report.stood_as_found)
   new = petition.wishes().filter(wish => not report.stood_as_found(wish))
-  if new.is_empty() { return "{petitioners.ask(petition)} to keep {to_keep}." }
-  "{petitioners.ask(petition)} to keep {to_keep}. They also want {dossier.listed(new)}, which never happened."
+  to_keep = "{petitioners.ask(petition, standing)} {dossier.listed(standing)}."
+  if new.is_empty() { return to_keep }
+  "{to_keep} They also want {dossier.listed(new)}, which never happened."
 }
 
-fn order(lead: Str, rest: Str) -> Paragraph { [run(lead, paint.strong), run(rest)] }
+// A paragraph that begins in bold.
+fn with_lead(lead: Str, rest: Str) -> Paragraph { [run(lead, paint.strong), run(rest)] }
 
-fn keys(first: Str, first_use: Str, second: Str, second_use: Str) -> Paragraph {
+// A row of the orders' table of keys.
+fn two_keys(first: Str, first_use: Str, second: Str, second_use: Str) -> Paragraph {
   [
     run(first.pad_end(8), paint.key),
     run(first_use.pad_end(39)),
@@ -75,10 +78,9 @@ fn keys(first: Str, first_use: Str, second: Str, second_use: Str) -> Paragraph {
 pub fn draw_report(edit frame: Frame, app: App) {
   frame.put(1, 1, "Contraband", paint.strong)
   for row, object in report.contraband { frame.put_row(1, 2 + row, contraband_line(app, object)) }
-  is_all_to_keep = app.petition.wishes().all(report.stood_as_found)
-  aim = if is_all_to_keep { "to keep" } else { "for" }
-  frame.put(53, 1, "{petitioners.ask(app.petition)} {aim}", paint.strong)
-  for row, wish in app.petition.wishes() { frame.put_row(53, 2 + row, dossier.label(app, wish)) }
+  wishes = app.petition.wishes()
+  frame.put(53, 1, petitioners.ask(app.petition, wishes), paint.strong)
+  for row, wish in wishes { frame.put_row(53, 2 + row, dossier.label(app, wish)) }
 
   disrupted = report.disrupted(app.patrol.timeline)
   frame.put_row(1, disruption_top - 1, [
@@ -92,9 +94,11 @@ pub fn draw_report(edit frame: Frame, app: App) {
   if report.is_acceptable(app.petition, app.patrol.timeline) {
     paint.key_help(edit frame, [("Enter", "file the report"), ("Esc", "close")])
   } else {
-    verb = if is_all_to_keep { "keep" } else { "grant" }
     paint.key_help(edit frame, [
-      ("Esc", "close. To file this, seize everything and {verb} every wish."),
+      (
+        "Esc",
+        "close. To file this, seize everything and {petitioners.keep_or_grant(wishes)} every wish.",
+      ),
     ])
   }
 }
@@ -132,7 +136,7 @@ pub fn draw_verdict(edit frame: Frame, app: App) {
     [],
     [run("It believes that it has always had {dossier.listed(gained)}.")],
     [],
-    order(
+    with_lead(
       "Disruption {disrupted.size}, where the least possible is {app.petition.least}. ",
       rank.remark,
     ),

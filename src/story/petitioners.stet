@@ -1,14 +1,28 @@
 // How the paperwork speaks of each petition.
-import /src/town { Petition }
+import /src/report
+import /src/town { Petition, Thing }
 
-// These make sentences such as "The town asks to keep" and "The Ringers have asked to keep".
-pub fn ask(petition: Petition) -> Text {
-  if petition is :town { "The town asks" } else { "{petition.title} ask" }
+// Begins a sentence about these wishes, such as "The town asks to keep" or "The Chandlers ask for".
+pub fn ask(petition: Petition, wishes: [Thing]) -> Text {
+  opening = if petition is :town { "The town asks" } else { "{petition.title} ask" }
+  "{opening} {to_keep_or_for(wishes)}"
 }
 
-pub fn have_asked(petition: Petition) -> Text {
-  if petition is :town { "The town has asked" } else { "{petition.title} have asked" }
+// Begins one such as "The Ringers have asked to keep".
+pub fn have_asked(petition: Petition, wish: Thing) -> Text {
+  opening = if petition is :town { "The town has asked" } else { "{petition.title} have asked" }
+  "{opening} {to_keep_or_for([wish])}"
 }
+
+fn to_keep_or_for(wishes: [Thing]) -> Str {
+  if can_be_kept(wishes) { "to keep" } else { "for" }
+}
+
+pub fn keep_or_grant(wishes: [Thing]) -> Str {
+  if can_be_kept(wishes) { "keep" } else { "grant" }
+}
+
+fn can_be_kept(wishes: [Thing]) -> Bool { wishes.all(report.stood_as_found) }
 
 pub fn whose(petition: Petition) -> Text {
   if petition is :town { "the town's" } else { "the {petition.title.trim_prefix("The ")}'" }
