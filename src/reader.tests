@@ -7,10 +7,25 @@ import ./story { chronicle }
 import ./town { Object, Site, Thing }
 import ./view
 
+// Types the keys, and returns the text on the screen afterward.
+pub fn type_into(edit session: ui.Session, edit app: App, typed: Str) -> Text {
+  session.send_keys(typed, uses_alt: false)
+  session.render((edit provider) => with ui.View = edit provider { view.show(edit app) }).text()
+}
+
+// Dismisses the orders before it types the keys.
+pub fn screen_of_size(size: (Int, Int), typed: Str) -> Text {
+  var app = App.new(), session = ui.Session.new(size)
+  type_into(edit session, edit app, "\r" + typed)
+}
+
+// Returns the text on the screen after these keys are typed in a new game, from the street.
+pub fn screen_after(typed: Str) -> Text { screen_of_size((80, 24), typed) }
+
 // Returns what the smallest terminal shows.
 pub fn screen_of(take app: App) -> Text {
   var session = ui.Session.new((80, 24))
-  session.render((edit provider) => with ui.View = edit provider { view.show(edit app) }).text()
+  type_into(edit session, edit app, "")
 }
 
 // Returns the part of each line that's in these columns, and leaves out those that are blank.

@@ -1,8 +1,9 @@
 import /src/app { Command }
 import /src/model
 import /src/player { Deed }
-import /src/reader { expect_by_era, screen_of }
+import /src/reader { expect_by_era, screen_after, screen_of }
 import /src/town { Object, Petition, Site }
+import /test/routes { trace_the_spinner }
 
 // Expects the page to list just what the model says came or went between the two.
 fn expect_changes(before: App, after: App, heading: Str) {
@@ -82,4 +83,17 @@ test "the key help mentions u, and says whose wish a heart is" {
   whose = if app.petition is :town { "the town's" } else { "the Innkeepers'" }
   expect screen_of(app).lines()[23] == " Enter go on  u undo  ✓ happens  ✗ doesn't  ♥ {whose} wish"
   expect screen_of(app).contains("✗♥ the Goose Fair") == (app.petition is :innkeepers)
+}
+
+test "confiscating an object shows all that went with it" {
+  screen = screen_after(trace_the_spinner + "j\r")
+  expect screen.contains("You confiscate a fidget spinner at the Mill in 1420.")
+  expect screen.contains("✗♥ the stone bridge") and screen.contains("✗  Sam and Bet's wedding")
+  expect screen.contains("Seized 1/4  Kept 3/5")
+}
+
+test "putting contraband back brings back what it supported" {
+  screen = screen_after(trace_the_spinner + "j\r\rs\r")
+  expect screen.contains("You put back a fidget spinner") and screen.contains("✓♥ the stone bridge")
+  expect screen.contains("Seized 0/4  Kept 5/5  Disruption 0")
 }

@@ -1,9 +1,11 @@
 import /src/model
 import /src/player { Deed }
 import /src/reader {
-  detail_on, expect_account, expect_effects, expect_list, list_on, rows_at, says, screen_of,
+  detail_on, expect_account, expect_effects, expect_list, list_on, rows_at, says, screen_after,
+  screen_of,
 }
 import /src/town { Era, Place, Site }
+import /test/routes { to_the_sketchbook, trace_the_spinner }
 
 // Goes in, and reads the screen at each row of the list.
 fn expect_workshop(edit app: App, site: Site) {
@@ -78,4 +80,40 @@ test "a yard that has the swivel crane doesn't say that it can lift nothing" {
   screen = screen_of(app)
   expect screen.contains("!  the swivel crane")
   expect not says(detail_on(screen), "Nothing here could lift")
+}
+
+test "a workshop shows what's out of place, and its keeper says where that came from" {
+  expect screen_after("\r").contains("Out of place: not due until 1885.")
+  expect screen_after("\r").contains("Who taught you?")
+  expect not screen_after("\r").contains("ball-race wheels")
+  expect screen_after("\r\r").contains("✓ ball-race wheels · Wheelyard 1640")
+}
+
+test "an answer hints at a substitute without naming it" {
+  screen = screen_after("\r\rj\x1bLL2\r\r")
+  expect screen.contains("✓ a fidget spinner · Mill 1420")
+  expect screen.contains("✗ a substitute · Mill 1420") and not screen.contains("handbell")
+}
+
+test "the question suits the thing, and whether it stands" {
+  chapel = detail_on(screen_after("1LKH\r"))
+  expect chapel[0] == "St Tarry's chapel" and chapel.last() == "Enter “How did that come about?”"
+  spire = detail_on(screen_after(to_the_sketchbook + "\r\r2"))
+  expect spire[0] == "The spire" and spire.last() == "Enter “What would it have taken?”"
+}
+
+test "an object's account says whether it's honest, and where it's from" {
+  expect detail_on(screen_after(to_the_sketchbook))[..2]
+    == ["A mason's sketchbook", "Honest goods, from the Chapel in 1420"]
+  expect detail_on(screen_after(trace_the_spinner + "j"))[..2]
+    == ["A fidget spinner", "Contraband, hidden at the Mill in 1420"]
+}
+
+test "the officer can change era without going outside" {
+  expect screen_after("\r2").contains("The swivel crane")
+}
+
+test "contraband can't be found until it has been traced" {
+  expect not screen_after("LL1\r").contains("spinner")
+  expect screen_after(trace_the_spinner + "j").contains("Confiscate it")
 }

@@ -1,7 +1,9 @@
 import /src/app { Command }
 import /src/notebook
 import /src/player { Deed }
-import /src/reader { detail_on, expect_account, expect_effects, expect_list, screen_of, thing_row }
+import /src/reader {
+  detail_on, expect_account, expect_effects, expect_list, screen_after, screen_of, thing_row,
+}
 import /src/story { chronicle }
 import /src/town { Era, Object, Petition, Place, Site }
 
@@ -120,4 +122,16 @@ test "a heart doesn't push the end of a long account off the screen" {
   app.obey(:notebook)
   lines = detail_on(screen_of(app))
   expect lines[0] == "The Fuller fortune" and lines.last() == "Leads to the hospital."
+}
+
+test "the notebook follows a cause, says who to ask, and retraces its steps" {
+  expect screen_after("\r\rn").contains("a ✓ ball-race wheels")
+  expect screen_after("\r\rna").contains("Ask Humility Spoke, at the Wheelyard in")
+  expect screen_after("\r\rna").contains("Leads to bicycles.")
+  expect screen_after("\r\rnah") == screen_after("\r\rn")
+}
+
+test "the notebook gives away nothing that hasn't been asked" {
+  expect screen_after("na") == screen_after("n")
+  expect not screen_after("n").contains("ball-race")
 }

@@ -1,8 +1,9 @@
 import /src/app { Command }
 import /src/model
 import /src/player { Deed }
-import /src/reader { columns_of, expect_by_era, in_words, marked, says, screen_of }
+import /src/reader { columns_of, expect_by_era, in_words, marked, says, screen_after, screen_of }
 import /src/town { Thing }
+import /test/routes { trace_the_spinner }
 
 fn expect_report(app: App) {
   whereabouts = app.patrol.timeline.whereabouts
@@ -170,4 +171,15 @@ test "a report that can't be filed says to keep every wish, or to grant them if 
   app.obey(:report)
   expect screen_of(app).lines()[23]
     == " Esc close. To file this, seize everything and {verb} every wish."
+}
+
+test "the orders can be read again" {
+  expect screen_after("?").contains("The town asks to keep")
+    and screen_after("??") == screen_after("")
+}
+
+test "the report names only traced contraband, and can't be filed early" {
+  expect not screen_after("r").contains("spinner")
+  expect screen_after(trace_the_spinner + "r").contains("◆ a fidget spinner · Mill 1420")
+  expect screen_after("r\r") == screen_after("r")
 }

@@ -1,6 +1,7 @@
 import /src/player { Deed }
-import /src/reader { columns_of, rows_at, screen_of }
+import /src/reader { columns_of, officer_on, rows_at, screen_after, screen_of }
 import /src/town { Era, Object, Thing }
+import /test/routes { trace_the_spinner }
 
 // Expects the lines under the street to list what's at this site, and to cut nothing short.
 fn expect_caption(edit app: App, site: Site) {
@@ -58,4 +59,21 @@ test "the street's key help fits, and mentions p" {
     " arrows walk  Enter inspect  1-4 era",
     " s satchel  n notebook  r report  p petitions  ? help",
   ]
+}
+
+test "the officer walks with arrows or letters, and strides with Shift" {
+  expect officer_on(screen_after("")).0 == 8
+  expect officer_on(screen_after(each("l", "\x1b[C"))).0 == 11
+  expect officer_on(screen_after(each("L", "\x1b[1;2C"))).0 == 17
+}
+
+test "the street marks leads and traced contraband" {
+  expect not screen_after("3").contains("Wheelyard ?")
+  expect screen_after("\r\r\x1b3").contains("Wheelyard ?")
+  expect screen_after(trace_the_spinner + "\x1b").contains("Mill ◆")
+}
+
+test "a lane has a caption of its own, and nothing to go into" {
+  expect screen_after("Lk").lines()[18] == " A lane, in 1750."
+  expect screen_after("Lk\r") == screen_after("Lk")
 }

@@ -1,8 +1,12 @@
 import /src/player { Deed }
-import /src/reader { detail_on, expect_list, says, screen_of }
+import /src/reader { detail_on, expect_list, says, screen_after, screen_of }
 import /src/town { Site }
+import /test/routes { to_the_sketchbook, trace_the_spinner }
 
-// What NOTES.md has the satchel say of an object, to an officer who's here or else in the street.
+// Takes the sketchbook from the chapel in 1420, and goes into the wheelyard.
+const fetch_the_sketchbook = to_the_sketchbook + "\r\r\x1bLJH\r"
+
+// What the satchel should say of an object, to an officer who's here or else in the street.
 fn expected_offer(app: App, object: Object, workshop: Site?) -> Text {
   if app.patrol.timeline.site_of(object) is some(site) { return "You left it at {site}." }
   here = workshop else return "Step into a workshop"
@@ -45,4 +49,20 @@ test "the satchel lists what has been moved, and Enter does what it offers" (
 
     player.step_down(edit app)
   }
+}
+
+test "contraband can't be left anywhere else" {
+  screen = screen_after(trace_the_spinner + "j\r\r2s\r")
+  expect screen.contains("Evidence can only be put back") and screen.contains("Seized 1/4")
+}
+
+test "an honest object can be left in a workshop, and the satchel remembers where" {
+  screen = screen_after(fetch_the_sketchbook + "s\r")
+  expect screen.contains("✓  the treadwheel") and screen.contains("✓♥ the spire")
+  expect screen_after(fetch_the_sketchbook + "s\rs").contains("left it at the Wheelyard in 1420")
+}
+
+test "an object left too late does nothing, and one can't be left in the street" {
+  expect screen_after(fetch_the_sketchbook + "2s\r").contains("Nothing changes.")
+  expect screen_after(fetch_the_sketchbook + "\x1bs\r").contains("Step into a workshop")
 }

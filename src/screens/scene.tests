@@ -1,6 +1,8 @@
 import /src/model
 import /src/player { Deed }
+import /src/reader { screen_after }
 import /src/town { Object }
+import /test/routes { trace_the_spinner }
 
 fn picture(timeline: Timeline, era: Era) -> Text {
   var frame = Frame.new((paint.columns, paint.rows))
@@ -60,4 +62,17 @@ test "a house has its roof just while its thing stands" (deeds: List<Deed>, era:
     expect (eaves == '▟')
       == (house.thing.year <= era.year and model.survives(house.thing, timeline.whereabouts))
   }
+}
+
+test "the bridge isn't there before it's built" {
+  expect screen_after("2").contains("════") and not screen_after("1").contains("════")
+}
+
+test "a ferry runs where the bridge was" {
+  expect screen_after(trace_the_spinner + "j\r\r\x1b4").contains("┬──────────┬")
+}
+
+test "bicycles and a balloon are seen in 1750, and not before" {
+  sight = each("ò^o", "▀███▀")
+  expect screen_after("").contains(sight) and not screen_after("3").contains(sight)
 }

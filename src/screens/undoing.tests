@@ -1,8 +1,9 @@
-// The cases of the ticket that asked for undo, as the screen shows them.
-import ./app { App, Command }
-import ./player
-import ./reader { columns_of, has_counts, list_on, screen_of }
-import ./town { Petition }
+// Undoing, as the screens show it.
+import /src/app { App, Command }
+import /src/player
+import /src/reader { columns_of, has_counts, list_on, screen_after, screen_of }
+import /src/town { Object, Petition, Site }
+import /test/routes { to_the_sketchbook }
 
 // Returns the rows on the page of changes, a column at a time.
 fn changes_on(app: App) -> List<Text> {
@@ -102,4 +103,13 @@ test "taking up another petition forgets the moves, and coming back doesn't reca
   }
 
   expect satchel(app).has(:handbell)
+}
+
+test "with no move left, u says so on the bottom row, and the next key works as usual" {
+  // the street, a workshop and the page of changes
+  typed = each("", "\r", to_the_sketchbook + "\ru")
+  (before, screen) = (screen_after(typed), screen_after(typed + "u"))
+  expect screen.lines()[..23] == before.lines()[..23] and screen.lines()[23] == " Nothing to undo"
+  next = each("l", "\r", "\x7f", "n")
+  expect screen_after(typed + "u" + next) == screen_after(typed + next)
 }
