@@ -125,6 +125,10 @@ pub fn Notebook.ask_about(edit self, thing: Thing) {
     @knows(other) == (is_cause(:thing(other), thing) or (old self).knows(other))
   }
 
+  claim every object: Object {
+    if is_in_sight(object, old self) { is_in_sight(object, self) }
+  }
+
   causes = causes_of(thing)
   @note(Thing.all.filter(earlier => causes.has(:thing(earlier))))
   @asked.add(thing)

@@ -41,7 +41,7 @@ fn SavedPatrol.restore(self) -> Patrol {
     if other.whereabouts == @whereabouts { putting_back_restores(other, timeline) }
   }
 
-  Patrol { timeline, era: @era, spot: @spot }
+  Patrol.restore(timeline, @era, @spot)
 }
 
 spec fn records(campaign: Campaign, app: App) -> Bool {

@@ -5,8 +5,8 @@ fn App.obey_outdoors(edit self, command: Command) {
   proved require @visit is none
 
   match command {
-    :step(direction) => @patrol.spot = @patrol.spot.step(direction)
-    :stride(direction) => @patrol.spot = @patrol.spot.stride(direction)
+    :step(direction) => @patrol.step(direction)
+    :stride(direction) => @patrol.stride(direction)
     :travel(era) => @travel(era)
     :act => if @site() is some(site) { @enter(site) }
     else => {}
