@@ -1,7 +1,7 @@
 import /src/app { Command }
 import /src/model
 import /src/player { Deed }
-import /src/reader { expect_by_era, screen_after, screen_of }
+import /src/reader { columns_of, expect_by_era, screen_after, screen_of }
 import /src/town { Object, Petition, Site }
 import /test/routes { trace_the_spinner }
 
@@ -96,4 +96,22 @@ test "putting contraband back brings back what it supported" {
   screen = screen_after(trace_the_spinner + "j\r\rs\r")
   expect screen.contains("You put back a fidget spinner") and screen.contains("✓♥ the stone bridge")
   expect screen.contains("Seized 0/4  Kept 5/5  Disruption 0")
+}
+
+test "the first try in README.md shows what it says" {
+  take_the_handbell = "1LKH\rk\r"
+  eras = " by 1530 ───────────────── by 1640 ───────────────── by 1750 ─────────────────"
+  expect columns_of(screen_after(take_the_handbell).lines()[..23], 0, 80) == [
+    " OVERSOON   1420   1530   1640   1750      Seized 0/4  Kept 5/5  Disruption 2",
+    " You take a bronze handbell at the Chapel in 1420.",
+    eras,
+    " ✗  bell founding          ✗  bell ringing",
+  ]
+
+  expect columns_of(screen_after(take_the_handbell + "u").lines()[..23], 0, 80) == [
+    " OVERSOON   1420   1530   1640   1750      Seized 0/4  Kept 5/5  Disruption 0",
+    " You undo taking a bronze handbell at the Chapel in 1420.",
+    eras,
+    " ✓  bell founding          ✓  bell ringing",
+  ]
 }
