@@ -8,7 +8,9 @@ fn App.make_move(edit self, move: Move) {
   changed = move.made(@patrol.timeline) catch _ { return }
   if not move.is_take { @notebook.note_left(move.object, move.site) }
   changes = Changes { move, things: changed.differences(@patrol.timeline) }
-  @change_history(changed, @moves + [move], changes)
+  var moves = replace(edit @moves, [])
+  moves.push(move)
+  @change_history(changed, moves, changes)
 }
 
 fn App.undo(edit self) {
@@ -24,10 +26,13 @@ fn App.undo(edit self) {
   has_traveled = things.any(thing => thing.year <= @patrol.era.year)
   if has_traveled { @travel(move.site.era) }
   changes = Changes { move, things, is_undo: true, has_traveled }
-  @change_history(changed, @moves[..@moves.size - 1], changes)
+  var moves = replace(edit @moves, [])
+  _ = moves.pop()
+  @change_history(changed, moves, changes)
 }
 
-// Takes up a timeline, along with the moves that lead to it, and shows what that changed.
+// Takes up a timeline, along with the moves that lead to it, and shows what that changed. App's
+// rules tie the two together, so callers take the moves out to edit them, which copies nothing.
 fn App.change_history(
   edit self,
   take timeline: Timeline,
