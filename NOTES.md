@@ -44,4 +44,4 @@ These are the ones that neither SPEC.md nor README.md gives.
 - Play goes on where there's plainly no save and nowhere to put one, as when the folder's name is a file, a link to nothing or a loop of links.
 - A save that's a symbolic link is followed if it ends in its folder, and its file is made if it's missing. Any other leads out, even if it leads to nothing, and the link and its target stay untouched. The game looks at nothing outside the folder, so a link that only comes back in through another link out there counts as leading out, unless that one is the folder's own name.
 - The question at `q` says whether the patrol is saved. Once the game is ending, it ignores Ctrl-C, Ctrl-Z and requests to stop until its last save is over. Keys that are typed in the 25 ms after Ctrl-C are dropped.
-- While the window is smaller than 80x24, the patrol waits, and only Ctrl-C quits.
+- While the window is smaller than 80x24, the patrol waits, but Ctrl-C still quits.
